@@ -1,0 +1,60 @@
+// Counts samples by their totals, without listing them.
+import big { Nat }
+
+pub type Total = Int where it >= 0
+
+// How many samples have this total.
+pub data Entry { total: Total, count: Nat }
+
+// A tally is a list of entries in rising order of total, with one entry for each total that occurs.
+pub type Tally = List<Entry>
+
+// The tally of one sample that has no plots.
+pub fn of_empty_sample() -> Tally { [Entry { total: 0, count: Nat.from_u64(1) }] }
+
+// The tally of every way to take `size` different plots, each of which adds its value to the total.
+pub fn of_samples(values: [Total], size: Size) -> Tally {
+  require size <= values.size
+
+  // by_size[k] tallies the samples of k plots from among those seen so far.
+  var by_size = List.filled(size + 1, Tally())
+  by_size[0] = of_empty_sample()
+  for at, value in values {
+    // A smaller sample than this can no longer be filled from the plots that remain.
+    smallest = max(size - (values.size - at - 1), 1)
+
+    // Going down means that by_size[k - 1] doesn't have this plot yet, so it's never taken twice.
+    for k in reverse smallest..min(at + 1, size) + 1 {
+      by_size[k] = merge(replace(edit by_size[k], []), by_size[k - 1], value)
+    }
+
+    if smallest > 1 { by_size[smallest - 1] = [] }
+  }
+
+  by_size.swap_remove(size)
+}
+
+// The samples of `base`, along with those of `extra` once `shift` is added to their totals.
+fn merge(take base: Tally, extra: [Entry], shift: Total) -> Tally {
+  var merged = Tally(), next = 0
+  merged.reserve(max(base.size, extra.size))
+  for entry in take base {
+    while next < extra.size and extra[next].total + shift < entry.total {
+      merged.push(Entry { total: extra[next].total + shift, count: extra[next].count })
+      next += 1
+    }
+
+    if next < extra.size and extra[next].total + shift == entry.total {
+      merged.push(Entry { total: entry.total, count: entry.count.add(extra[next].count) })
+      next += 1
+    } else {
+      merged.push(entry)
+    }
+  }
+
+  for entry in extra[next..] {
+    merged.push(Entry { total: entry.total + shift, count: entry.count })
+  }
+
+  merged
+}
