@@ -21,3 +21,8 @@ pub fn frequencies(numbers: [Int]) -> List<(Int, Text)> {
   different.dedup()
   different.map(number => (number, "{numbers.count(other => other == number)}"))
 }
+
+// Each number of one list added to each number of the other.
+pub fn sums(firsts: [Int], seconds: [Int]) -> List<Int> {
+  firsts.flat_map(first => seconds.map(second => first + second))
+}

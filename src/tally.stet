@@ -34,6 +34,52 @@ pub fn of_samples(values: [Total], size: Size) -> Tally {
   by_size.swap_remove(size)
 }
 
+// The tally of every way to put a sample of `first` together with a sample of `second`.
+pub fn combine(first: [Entry], second: [Entry]) -> Tally {
+  if second.is_empty() { return [] }
+  if second is [only] {
+    return first.map(entry => Entry {
+      total: entry.total + only.total,
+      count: entry.count.mul(only.count),
+    })
+  }
+
+  // Halving keeps the two sides of each merge about the same size.
+  middle = second.size / 2
+  merge(combine(first, second[..middle]), combine(first, second[middle..]), 0)
+}
+
+// How many of the samples in `combine(first, second)` have a total below each limit. This doesn't
+// build that tally, which may be as long as the product of the two. Pass the longer one first.
+pub fn count_pairs_below(first: [Entry], second: [Entry], limits: [Nat]) -> List<Nat> {
+  running = running_counts(first)
+  limits.map(limit => count_below(first, running, second, limit))
+}
+
+// Item i is the number of samples in `tally[..i]`.
+fn running_counts(tally: [Entry]) -> List<Nat> {
+  var running: List<Nat> = [Nat.zero()]
+  for at, entry in tally { running.push(running[at].add(entry.count)) }
+  running
+}
+
+fn count_below(first: [Entry], running: [Nat], second: [Entry], limit: Nat) -> Nat {
+  // A limit that's too large for a u64 is above any sum of two totals.
+  small_limit = limit.to_u64()
+  var count = Nat.zero()
+  for other in second {
+    end = if small_limit is some(bound) {
+      first.partition_point(entry => i128(entry.total) + other.total < bound)
+    } else {
+      first.size
+    }
+
+    count = count.add(running[end].mul(other.count))
+  }
+
+  count
+}
+
 // The samples of `base`, along with those of `extra` once `shift` is added to their totals.
 fn merge(take base: Tally, extra: [Entry], shift: Total) -> Tally {
   var merged = Tally(), next = 0

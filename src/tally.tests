@@ -25,3 +25,30 @@ test "the tally matches a list of every sample" (values: FewValues) {
       == listing.frequencies(listing.totals(values.map(value => Int(value)), size))
   }
 }
+
+test "two tallies combine as their lists of samples do" (
+  first: FewValues,
+  second: FewValues,
+  limit: u16,
+) {
+  first_tally = of_samples(first.map(value => Total(value)), first.size / 2)
+  second_tally = of_samples(second.map(value => Total(value)), second.size / 3)
+  sums = listing.sums(
+    listing.totals(first.map(value => Int(value)), first.size / 2),
+    listing.totals(second.map(value => Int(value)), second.size / 3),
+  )
+
+  expect shown(combine(first_tally, second_tally)) == listing.frequencies(sums)
+
+  limits = [0, Int(limit), sums[0], sums[0] + 1]
+  expect count_pairs_below(
+    first_tally,
+    second_tally,
+    limits.map(each_limit => Nat.from_u64(u64(each_limit))),
+  ) == limits.map(each_limit => Nat.from_u64(u64(sums.count(sum => sum < each_limit))))
+}
+
+test "a huge limit is above every total" {
+  largest = of_samples([Int.max_value()], 1)
+  expect count_pairs_below(largest, largest, [Nat.from_u64(1).shl(64)]) == [Nat.from_u64(1)]
+}
