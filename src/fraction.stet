@@ -1,0 +1,88 @@
+// Exact fractions that are 0 or more, and the ways that the program reads and prints them.
+import big { Nat }
+
+pub data Fraction { numerator: Nat, denominator: Nat } where not denominator.is_zero()
+
+pub fn natural(number: Int) -> Nat {
+  require number >= 0
+
+  Nat.from_u64(u64(number))
+}
+
+pub fn Fraction.whole(take number: Nat) -> Fraction {
+  Fraction { numerator: number, denominator: natural(1) }
+}
+
+// Reads a number such as 12 or 0.75.
+pub fn Fraction.parse(text: Str) -> Fraction? {
+  (whole_digits, after_point) = text.cut('.')
+  decimals = after_point else ""
+  Fraction {
+    numerator: try Nat.parse_decimal("{whole_digits}{decimals}"),
+    denominator: natural(10).pow(decimals.size),
+  }
+}
+
+pub fn Fraction.is_less_than(self, other: Fraction) -> Bool {
+  @numerator.mul(other.denominator).compare(other.numerator.mul(@denominator)) < 0
+}
+
+pub fn Fraction.add(self, other: Fraction) -> Fraction {
+  Fraction {
+    numerator: @numerator.mul(other.denominator).add(other.numerator.mul(@denominator)),
+    denominator: @denominator.mul(other.denominator),
+  }.reduced()
+}
+
+pub fn Fraction.mul(self, other: Fraction) -> Fraction {
+  Fraction {
+    numerator: @numerator.mul(other.numerator),
+    denominator: @denominator.mul(other.denominator),
+  }
+}
+
+pub fn Fraction.floor(self) -> Nat { quotient(@numerator, @denominator) }
+
+fn Fraction.reduced(self) -> Fraction {
+  common = @numerator.gcd(@denominator)
+  Fraction { numerator: quotient(@numerator, common), denominator: quotient(@denominator, common) }
+}
+
+fn quotient(dividend: Nat, divisor: Nat) -> Nat {
+  require not divisor.is_zero()
+
+  (dividend.div_rem(divisor) else panic("the divisor isn't 0")).quotient
+}
+
+// The exact value, as in "412" or "412 1/3".
+pub fn Fraction.exact_text(self) -> Text {
+  lowest = @reduced()
+  parts = lowest.numerator.div_rem(lowest.denominator) else panic("a denominator isn't 0")
+  if parts.remainder.is_zero() { return "{parts.quotient}" }
+  if parts.quotient.is_zero() { return "{parts.remainder}/{lowest.denominator}" }
+  "{parts.quotient} {parts.remainder}/{lowest.denominator}"
+}
+
+// The value to two decimal places, with a half rounded up.
+pub fn Fraction.rounded_text(self) -> Text {
+  hundredths_text(half_rounded_up(@mul(Fraction.whole(natural(200))).floor()))
+}
+
+// The square root to two decimal places, with a half rounded up.
+pub fn Fraction.square_root_text(self) -> Text {
+  hundredths_text(half_rounded_up(@mul(Fraction.whole(natural(200 * 200))).floor().sqrt()))
+}
+
+// The value as a percentage. It's rounded down, so that a near miss never looks like a hit.
+pub fn Fraction.percent_text(self) -> Text {
+  hundredths = @mul(Fraction.whole(natural(10_000))).floor()
+  if hundredths.is_zero() and not @numerator.is_zero() { return "<0.01%" }
+  "{hundredths_text(hundredths)}%"
+}
+
+fn half_rounded_up(number: Nat) -> Nat { number.add(natural(1)).shr(1) }
+
+fn hundredths_text(hundredths: Nat) -> Text {
+  digits = hundredths.decimal().pad_start(3, '0')
+  "{digits[..digits.size - 2]}.{digits[digits.size - 2..]}"
+}
