@@ -1,0 +1,86 @@
+// What the two input files have in common: CSV with a header, and mistakes that name their line.
+import csv
+import unicode
+
+pub data Row { line: Int, cells: List<Text> }
+
+// Every row has as many cells as the header, and no cell has space around it.
+pub data Sheet { header: Row, rows: List<Row> }
+
+pub data Mistake { line: Int, message: Text }
+
+pub fn Sheet.parse(text: Str) -> Sheet {
+  var rows = filled_rows(text) catch e {
+    fail Mistake { line: e.line, message: e.kind.message().text() }
+  }
+
+  if rows.is_empty() { fail Mistake { line: 1, message: "the file is empty" } }
+
+  header = rows.remove(0)
+  for row in rows {
+    if row.cells.size != header.cells.size {
+      fail row.mistake("expected {header.cells.size} cells, but found {row.cells.size}")
+    }
+  }
+
+  Sheet { header, rows }
+}
+
+// Spreadsheets often save rows of empty cells, which are left out here.
+fn filled_rows(text: Str) -> List<Row> {
+  var reader = csv.reader(text, ','), rows = List<Row>()
+  while reader.next() {
+    cells = reader.row.map(cell => copy unicode.trim(cell))
+    if cells.any(cell => not cell.is_empty()) { rows.push(Row { line: reader.line, cells }) }
+  }
+
+  rows
+}
+
+pub fn Row.mistake(self, take message: Text) -> Mistake { Mistake { line: @line, message } }
+
+// The position of the column with this name, if there is one.
+pub fn Sheet.find_column(self, name: Str) -> Int? {
+  keys = @header.cells.map(cell => unicode.name_key(cell))
+  key = unicode.name_key(name)
+  if keys.count(other => other == key) > 1 {
+    fail @header.mistake("two columns are called \"{name}\"")
+  }
+
+  keys.find(key)
+}
+
+pub fn Sheet.column(self, name: Str) -> Int {
+  @find_column(name) else fail @header.mistake("there's no column called \"{name}\"")
+}
+
+// Fails unless each row has a name of its own in this column. `kind` says what the rows are.
+pub fn Sheet.check_names(self, column: Int, kind: Str) {
+  if @rows.is_empty() {
+    fail @header.mistake("there are no {kind}s below the header")
+  }
+
+  var lines = Map<Text, Int>()
+  for row in @rows {
+    name = row.cells[column]
+    if name.is_empty() { fail row.mistake("the {kind} has no name") }
+
+    key = unicode.name_key(name)
+    if lines.get(key) is some(line) {
+      fail row.mistake("{kind} \"{name}\" is already on line {line}")
+    }
+
+    lines[key] = row.line
+  }
+}
+
+pub fn Row.whole_number(self, column: Int, what: Str) -> Int {
+  claim if succeeds { result >= 0 }
+
+  cell = @cells[column]
+  if cell.is_empty() or not cell.bytes.all(byte => byte.is_digit()) {
+    fail @mistake("{what} must be a whole number, 0 or more, but is \"{cell}\"")
+  }
+
+  cell.parse_digits(10) else fail @mistake("{what} is too large")
+}
