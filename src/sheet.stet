@@ -39,19 +39,15 @@ fn filled_rows(text: Str) -> List<Row> {
 
 pub fn Row.mistake(self, take message: Text) -> Mistake { Mistake { line: @line, message } }
 
-// The position of the column with this name, if there is one.
-pub fn Sheet.find_column(self, name: Str) -> Int? {
+// The position of the one column with this name.
+pub fn Sheet.column(self, name: Str) -> Int {
   keys = @header.cells.map(cell => unicode.name_key(cell))
   key = unicode.name_key(name)
   if keys.count(other => other == key) > 1 {
     fail @header.mistake("two columns are called \"{name}\"")
   }
 
-  keys.find(key)
-}
-
-pub fn Sheet.column(self, name: Str) -> Int {
-  @find_column(name) else fail @header.mistake("there's no column called \"{name}\"")
+  keys.find(key) else fail @header.mistake("there's no column called \"{name}\"")
 }
 
 // Fails unless each row has a name of its own in this column. `kind` says what the rows are.

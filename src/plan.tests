@@ -1,0 +1,36 @@
+fn small_forest() -> Forest {
+  Forest.parse("plot,type,volume,cost\na,pine,1,1\nb,pine,2,1\nc,oak,3,1")
+}
+
+fn mistake_in(text: Str) -> Text {
+  forest = small_forest()
+  _ = parse_all(text, forest) catch e { return "{e.line}: {e.message}" }
+  "no mistake"
+}
+
+fn refusal_of(text: Str) -> Refusal? { parse_all(text, small_forest())[0].refusal(small_forest()) }
+
+test "columns are matched with forest types by name" {
+  expect parse_all("Plan,OAK,pine\nA,1,2\nB,,1", small_forest())
+    == [Plan { name: "A", takes: [2, 1] }, Plan { name: "B", takes: [1, 0] }]
+}
+
+test "a plan that skips a type is refused, however it skips it" {
+  text = each("plan,pine,oak\nA,1,0", "plan,pine,oak\nA,1,", "plan,pine\nA,1")
+  expect refusal_of(text) == :skips("oak")
+}
+
+test "a plan can take every plot, but no more" {
+  expect refusal_of("plan,pine,oak\nA,2,1") is none
+  expect refusal_of("plan,pine,oak\nA,3,1") == :too_few_plots("pine", 3, 2)
+}
+
+test "a mistake is explained" {
+  expect mistake_in("pine,oak\n1,1") == `1: the first column must be called "plan"`
+  expect mistake_in("plan,pine,oak") == "1: there are no plans below the header"
+  expect mistake_in("plan,pine,elm\nA,1,1") == `1: no plot has the forest type "elm"`
+  expect mistake_in("plan,oak,Oak\nA,1,1") == `1: two columns are called "Oak"`
+  expect mistake_in("plan,oak\nA,1\na,1") == `3: plan "a" is already on line 2`
+  expect mistake_in("plan,oak\nA,-1")
+    == `2: a number of plots must be a whole number, 0 or more, but is "-1"`
+}
