@@ -1,5 +1,6 @@
 // Counts samples by their totals, without listing them.
 import big { Nat }
+import ./fraction { natural }
 
 pub type Total = Int where it >= 0
 
@@ -10,7 +11,7 @@ pub data Entry { total: Total, count: Nat }
 pub type Tally = List<Entry>
 
 // The tally of one sample that has no plots.
-pub fn of_empty_sample() -> Tally { [Entry { total: 0, count: Nat.from_u64(1) }] }
+pub fn of_empty_sample() -> Tally { [Entry { total: 0, count: natural(1) }] }
 
 // The tally of every way to take `size` different plots, each of which adds its value to the total.
 pub fn of_samples(values: [Total], size: Size) -> Tally {
@@ -47,6 +48,19 @@ pub fn combine(first: [Entry], second: [Entry]) -> Tally {
   // Halving keeps the two sides of each merge about the same size.
   middle = second.size / 2
   merge(combine(first, second[..middle]), combine(first, second[middle..]), 0)
+}
+
+pub fn sample_count(tally: [Entry]) -> Nat {
+  var count = Nat.zero()
+  for entry in tally { count = count.add(entry.count) }
+  count
+}
+
+// The sum of all the samples' totals.
+pub fn sum_of_totals(tally: [Entry]) -> Nat {
+  var sum = Nat.zero()
+  for entry in tally { sum = sum.add(entry.count.mul(natural(entry.total))) }
+  sum
 }
 
 // How many of the samples in `combine(first, second)` have a total below each limit. This doesn't

@@ -1,0 +1,88 @@
+// The estimates that all of a plan's samples would give.
+//
+// A sample scales each type's sampled volume up by (plots in the type / plots taken), and adds the
+// results. To keep that exact in whole numbers, a sample's *total* is its estimate times `scale`.
+import big { Nat }
+import ./forest { Forest, ForestType }
+import ./fraction { Fraction, natural }
+import ./plan { Take }
+import ./tally { Tally }
+
+// The forest's types are shared between two tallies, and a sample is one from each. Combining them
+// could take as many entries as the product of their sizes, and most questions don't need that.
+pub type Spread { scale: Scale, longer: Tally, shorter: Tally }
+
+type Scale = Int where it >= 1
+
+// The plan's totals wouldn't fit in an Int.
+pub data TooLarge {}
+
+// How many samples give this estimate.
+pub data Frequency { estimate: Fraction, count: Nat }
+
+pub fn Spread.of(forest: Forest, takes: [Take]) -> Spread {
+  require takes.size == forest.types.size
+  require every i, forest_type in forest.types { 1 <= takes[i] <= forest_type.volumes.size }
+
+  scale = common_scale(forest.types, takes)
+  if not totals_fit(forest.types, scale) { fail TooLarge {} }
+
+  var longer = tally.of_empty_sample(), shorter = tally.of_empty_sample()
+  for i, forest_type in forest.types {
+    weight = forest_type.volumes.size * scale / takes[i]
+    values: List<tally.Total> = forest_type.volumes.map(volume => volume * weight)
+    shorter = tally.combine(shorter, tally.of_samples(values, takes[i]))
+    if shorter.size > longer.size { swap(edit shorter, edit longer) }
+  }
+
+  Spread { scale, longer, shorter }
+}
+
+// The least common denominator of the factors that the types are scaled up by.
+fn common_scale(types: [ForestType], takes: [Take]) -> Scale {
+  require takes.size == types.size, every wanted in takes { wanted >= 1 }
+
+  var scale: Scale = 1
+  for i, forest_type in types {
+    denominator = takes[i] / takes[i].gcd(forest_type.volumes.size)
+    scale = scale.checked_mul(denominator / denominator.gcd(scale)) else fail TooLarge {}
+  }
+
+  scale
+}
+
+// No estimate is higher than if every plot were like its type's largest. Adding 1 to that volume
+// leaves room for the type's weight too.
+fn totals_fit(types: [ForestType], scale: Scale) -> Bool {
+  var highest = Nat.zero()
+  for forest_type in types {
+    largest = natural(forest_type.volumes.max() else 0).add(natural(1))
+    highest = highest.add(largest.mul(natural(forest_type.volumes.size)))
+  }
+
+  highest.mul(natural(scale)).compare(natural(Int.max_value())) <= 0
+}
+
+pub fn Spread.sample_count(self) -> Nat {
+  tally.sample_count(@longer).mul(tally.sample_count(@shorter))
+}
+
+// Every different estimate, from the lowest to the highest.
+pub fn Spread.frequencies(self) -> List<Frequency> {
+  tally.combine(@longer, @shorter)
+    .map(entry => Frequency { estimate: @estimate(entry.total), count: entry.count })
+}
+
+// The average of all the samples' estimates.
+pub fn Spread.mean(self) -> Fraction {
+  from_longer = tally.sum_of_totals(@longer).mul(tally.sample_count(@shorter))
+  from_shorter = tally.sum_of_totals(@shorter).mul(tally.sample_count(@longer))
+  Fraction {
+    numerator: from_longer.add(from_shorter),
+    denominator: @sample_count().mul(natural(@scale)),
+  }
+}
+
+fn Spread.estimate(self, total: tally.Total) -> Fraction {
+  Fraction { numerator: natural(total), denominator: natural(@scale) }
+}
