@@ -20,6 +20,9 @@ pub data TooLarge {}
 // How many samples give this estimate.
 pub data Frequency { estimate: Fraction, count: Nat }
 
+// How many samples miss the tolerance on each side, and how many don't.
+pub data Score { too_low: Nat, within: Nat, too_high: Nat }
+
 pub fn Spread.of(forest: Forest, takes: [Take]) -> Spread {
   require takes.size == forest.types.size
   require every i, forest_type in forest.types { 1 <= takes[i] <= forest_type.volumes.size }
@@ -81,6 +84,26 @@ pub fn Spread.mean(self) -> Fraction {
     numerator: from_longer.add(from_shorter),
     denominator: @sample_count().mul(natural(@scale)),
   }
+}
+
+// An estimate is within tolerance if it's off by no more than that share of the true volume.
+pub fn Spread.score(self, true_volume: Nat, tolerance: Fraction) -> Score {
+  // Totals are whole numbers, so rounding the margin down shuts none out.
+  center = true_volume.mul(natural(@scale))
+  margin = tolerance.mul(Fraction.whole(center)).floor()
+  first_within = center.checked_sub(margin) else Nat.zero()  // No total is negative.
+  first_too_high = center.add(margin).add(natural(1))
+
+  below = tally.count_pairs_below(@longer, @shorter, [first_within, first_too_high])
+  Score {
+    too_low: below[0],
+    within: difference(below[1], below[0]),
+    too_high: difference(@sample_count(), below[1]),
+  }
+}
+
+fn difference(larger: Nat, smaller: Nat) -> Nat {
+  larger.checked_sub(smaller) else panic("a higher limit has no fewer samples below it")
 }
 
 fn Spread.estimate(self, total: tally.Total) -> Fraction {

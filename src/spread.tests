@@ -60,3 +60,34 @@ test "totals that don't fit are refused, and the largest that fit are exact" {
     primes,
   ) fails TooLarge {}
 }
+
+fn percent(number: Int) -> Fraction {
+  Fraction { numerator: natural(number), denominator: natural(100) }
+}
+
+fn score(too_low: Int, within: Int, too_high: Int) -> Score {
+  Score { too_low: natural(too_low), within: natural(within), too_high: natural(too_high) }
+}
+
+test "an estimate that's off by exactly the tolerance is within it" {
+  spread = Spread.of(forest_with([[45, 55]]), [1])  // The estimates are 90 and 110.
+  expect spread.score(natural(100), percent(10)) == score(0, 2, 0)
+
+  just_under = Fraction.parse("0.0999999999999999999999999") else panic("that's a number")
+  expect spread.score(natural(100), just_under) == score(1, 0, 1)
+}
+
+test "a forest with no timber is always estimated exactly" {
+  expect Spread.of(forest_with([[0, 0, 0]]), [2]).score(natural(0), percent(0)) == score(0, 3, 0)
+}
+
+test "the score matches a list of every sample" (stands: Stands, tolerance: u8) {
+  truth = trials.true_volume(stands)
+  errors = trials.estimates(stands).map(estimate => 100 * (estimate - truth * trials.parts))
+  allowed = truth * trials.parts * Int(tolerance)
+  expect spread_of(stands).score(natural(truth), percent(tolerance)) == score(
+    errors.count(error => error < -allowed),
+    errors.count(error => error.abs() <= allowed),
+    errors.count(error => error > allowed),
+  )
+}
