@@ -45,3 +45,14 @@ pub fn estimates(stands: [Stand]) -> List<Int> {
 
   so_far
 }
+
+// Each sample's walking cost.
+pub fn costs(stands: [Stand]) -> List<Int> {
+  var so_far: List<Int> = [0]
+  for stand in stands {
+    so_far =
+      listing.sums(so_far, listing.totals(stand.plots.map(plot => Int(plot.cost)), stand.wanted()))
+  }
+
+  so_far
+}

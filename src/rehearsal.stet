@@ -1,0 +1,68 @@
+// Tries each plan on the forest, and chooses among them.
+import ./forest { Forest }
+import ./fraction { Fraction, natural }
+import ./plan { Plan, Refusal }
+import ./spread { Score, Spread }
+
+// A plan is accurate enough if at least `confidence` of its samples are within `tolerance`. Both
+// are shares, so 10% is 1/10.
+pub data Accuracy { tolerance: Fraction, confidence: Fraction }
+
+// What the choice knows of a plan. `hit_rate` is the share of its samples that are within
+// tolerance.
+pub data Candidate { name: Text, cost: Fraction, hit_rate: Fraction }
+
+pub data Rehearsal { candidate: Candidate, spread: Spread, score: Score }
+
+// Fails with a Refusal if the plan can't be used.
+pub fn rehearse(forest: Forest, proposal: Plan, tolerance: Fraction) -> Rehearsal {
+  require proposal.takes.size == forest.types.size
+
+  if proposal.refusal(forest) is some(refusal) { fail refusal }
+
+  estimates = Spread.of(forest, proposal.takes)
+  score = estimates.score(forest.true_volume(), tolerance)
+  candidate = Candidate {
+    name: proposal.name,
+    cost: average_cost(forest, proposal),
+    hit_rate: Fraction { numerator: score.within, denominator: estimates.sample_count() },
+  }
+
+  Rehearsal { candidate, spread: estimates, score }
+}
+
+// If a plan takes n of a type's N plots, then each of them is in n/N of the samples.
+fn average_cost(forest: Forest, proposal: Plan) -> Fraction {
+  var cost = Fraction.whole(natural(0))
+  for i, forest_type in forest.types {
+    share = Fraction {
+      numerator: natural(proposal.takes[i]),
+      denominator: natural(forest_type.volumes.size),
+    }
+
+    cost = cost.add(forest_type.cost.mul(share))
+  }
+
+  cost
+}
+
+pub fn Candidate.is_accurate(self, confidence: Fraction) -> Bool {
+  not @hit_rate.is_less_than(confidence)
+}
+
+// The cheapest plan that's accurate enough. A tie goes to the more accurate, and then the earlier.
+pub fn choose(candidates: [Candidate], confidence: Fraction) -> Candidate? {
+  var best: Candidate? = none
+  for candidate in candidates {
+    if not candidate.is_accurate(confidence) { continue }
+    if best is some(leader) and not candidate.beats(leader) { continue }
+    best = candidate
+  }
+
+  best
+}
+
+fn Candidate.beats(self, other: Candidate) -> Bool {
+  if other.cost.is_less_than(@cost) { return false }
+  @cost.is_less_than(other.cost) or other.hit_rate.is_less_than(@hit_rate)
+}
