@@ -4,10 +4,6 @@ import ./fraction { Fraction, natural }
 import ./plan { Plan, Refusal }
 import ./spread { Score, Spread }
 
-// A plan is accurate enough if at least `confidence` of its samples are within `tolerance`. Both
-// are shares, so 10% is 1/10.
-pub data Accuracy { tolerance: Fraction, confidence: Fraction }
-
 // What the choice knows of a plan. `hit_rate` is the share of its samples that are within
 // tolerance.
 pub data Candidate { name: Text, cost: Fraction, hit_rate: Fraction }

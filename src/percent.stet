@@ -1,0 +1,22 @@
+// A percentage on the command line. The sign is required, so that 0.95 can't be taken for 0.95%.
+import ./fraction { Fraction, natural }
+
+pub data Percent { typed: Text, share: Fraction }
+
+pub Percent is Shown {
+  fn text(self) -> Text { @typed }
+}
+
+pub Percent is FromText {
+  misfit = "must be a percentage, such as 10% or 97.5%"
+
+  fn read(text: Str) -> Percent? {
+    number = try Fraction.parse(try text.strip_suffix("%"))
+    Percent {
+      typed: text,
+      share: number.mul(Fraction { numerator: natural(1), denominator: natural(100) }),
+    }
+  }
+}
+
+pub fn Percent.is_over_100(self) -> Bool { Fraction.whole(natural(1)).is_less_than(@share) }

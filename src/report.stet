@@ -1,0 +1,88 @@
+// The text that the command prints, a section at a time.
+import big { Nat }
+import printf
+import unicode
+import ./forest { Forest }
+import ./fraction { Fraction }
+import ./percent { Percent }
+import ./plan { Plan, Refusal }
+import ./rehearsal { Candidate, Rehearsal }
+import ./spread { Spread }
+
+pub fn opening(forest: Forest, tolerance: Percent, confidence: Percent) -> Text {
+  plots = forest.types.sum(forest_type => forest_type.volumes.size)
+  truth = forest.true_volume()
+  margin = tolerance.share.mul(Fraction.whole(truth))
+  lines([
+    "Forest: {plots.with_noun("plot", "plots")} of {forest.types.size.with_noun("type", "types")}, with a true volume of {truth}",
+    "Goal: within {tolerance} of that (give or take {margin.exact_text()}) in at least {confidence} of samples",
+  ])
+}
+
+pub fn plan_heading(forest: Forest, proposal: Plan) -> Text {
+  takes = List.filled_by(
+    forest.types.size,
+    i => "{forest.types[i].name} {proposal.takes[i]} of {forest.types[i].volumes.size}",
+  )
+  lines(["", "Plan {proposal.name}: {takes.join(", ")}"])
+}
+
+pub fn refusal(reason: Refusal) -> Text {
+  lines([
+    match reason {
+      :skips(name) => "  Refused: it skips the forest type {name}."
+      :too_few_plots(name, wanted, available) =>
+        "  Refused: it takes {wanted} plots of {name}, which has only {available}."
+    },
+  ])
+}
+
+pub fn results(found: Rehearsal, confidence: Percent) -> Text {
+  samples = found.spread.sample_count()
+  verdict = if found.candidate.is_accurate(confidence.share) { "yes" } else { "no" }
+  summary: List<List<Text>> = [
+    ["Possible samples", "{samples}"],
+    ["Too low", count_text(found.score.too_low, samples)],
+    ["Within tolerance", count_text(found.score.within, samples)],
+    ["Too high", count_text(found.score.too_high, samples)],
+    ["Accurate enough", verdict],
+    ["Average walking cost", found.candidate.cost.rounded_text()],
+    ["Mean estimate", found.spread.mean().exact_text()],
+  ]
+
+  "{indented_table(summary, [])}\n{spread_table(found.spread)}"
+}
+
+fn spread_table(estimates: Spread) -> Text {
+  samples = estimates.sample_count()
+  var rows: List<List<Text>> = [["Estimate", "Samples", "Share"]]
+  for row in estimates.frequencies() {
+    rows.push([row.estimate.exact_text(), "{row.count}", share_text(row.count, samples)])
+  }
+
+  indented_table(rows, [:left, :right, :right])
+}
+
+pub fn closing(chosen: Candidate?) -> Text {
+  best = chosen else return "\nNo plan is accurate often enough.\n"
+  lines([
+    "",
+    "Cheapest plan that is accurate often enough: {best.name}",
+    "  It costs {best.cost.rounded_text()} on average, and {best.hit_rate.percent_text()} of its samples are within tolerance.",
+  ])
+}
+
+fn count_text(count: Nat, samples: Nat) -> Text { "{count} ({share_text(count, samples)})" }
+
+fn share_text(count: Nat, samples: Nat) -> Text {
+  Fraction { numerator: count, denominator: samples }.percent_text()
+}
+
+fn indented_table(rows: [List<Text>], alignments: [unicode.Align]) -> Text {
+  lines(unicode.format_table(rows, alignments).lines().map(line => "  {line}"))
+}
+
+// Names come from the input files, so they're kept from breaking a line or driving the terminal.
+fn lines(texts: [Text]) -> Text {
+  texts.map(text => "{printf.replace_control_chars(text)}\n").join("")
+}
