@@ -8,7 +8,9 @@ Plan quick: pine 1 of 4, oak 1 of 3
   Too high              3 (25.00%)
   Accurate enough       no
   Average walking cost  10.00
+  Lowest estimate       190
   Mean estimate         250
+  Highest estimate      301
 
   Estimate  Samples  Share
   190             1  8.33%
@@ -31,7 +33,9 @@ Plan balanced: pine 1 of 4, oak 2 of 3
   Too high              2 (16.66%)
   Accurate enough       no
   Average walking cost  17.00
+  Lowest estimate       212 1/2
   Mean estimate         250
+  Highest estimate      292
 
   Estimate  Samples  Share
   212 1/2         1  8.33%
@@ -54,7 +58,9 @@ Plan careful: pine 3 of 4, oak 2 of 3
   Too high              1 (8.33%)
   Accurate enough       yes
   Average walking cost  23.00
+  Lowest estimate       228 1/2
   Mean estimate         250
+  Highest estimate      276
 
   Estimate  Samples  Share
   228 1/2         1  8.33%

@@ -13,10 +13,11 @@ import ./spread { TooLarge }
 // Counts how many of each plan's samples would estimate a forest's timber volume within tolerance,
 // and finds the cheapest plan that does so often enough.
 data Options {
-  plots: cli.File,      // CSV with the columns plot, type, volume and cost
-  plans: cli.File,      // CSV with the column plan, and then a column for each forest type
-  tolerance: Percent,   // how far from the true volume an estimate may be, as in 10%
-  confidence: Percent,  // how many of the samples must be within tolerance, as in 95%
+  plots: cli.File,       // CSV with the columns plot, type, volume and cost
+  plans: cli.File,       // CSV with the column plan, and then a column for each forest type
+  tolerance: Percent,    // how far from the true volume an estimate may be, as in 10%
+  confidence: Percent,   // how many of the samples must be within tolerance, as in 95%
+  every_estimate: Bool,  // list each estimate, even if there are millions, and not bands of them
 } where not confidence.is_over_100(), "--confidence can't be over 100%"
 
 Options is cli.Cli {
@@ -59,7 +60,7 @@ fn try_plan(tract: Forest, proposal: Plan, options: Options) -> Candidate? {
     return none
   }
 
-  print(report.results(found, options.confidence))
+  print(report.results(found, options.confidence, options.every_estimate))
   found.candidate
 }
 

@@ -50,6 +50,21 @@ test "if no plan will do, it says so and exits with 1" with scenarios {
   })
 }
 
+test "over 40 estimates are grouped, unless every one is asked for" with scenarios {
+  rows = List.filled_by(41, i => "{i},oak,{i},1\n")
+  with_tool(() => {
+    write_file("plans", "plan,oak\nA,1")
+    write_file("plots", "plot,type,volume,cost\n{rows[..40].join("")}")
+    expect run_command("plots plans -t 1% -c 0%").stdout.contains("\n  1560            1  2.50%\n")
+
+    write_file("plots", "plot,type,volume,cost\n{rows.join("")}")
+    expect run_command("plots plans -t 1% -c 0%").stdout
+      .contains("\n  100 to under 200          2  4.87%\n")
+    expect run_command("plots plans -t 1% -c 0% --every-estimate").stdout
+      .contains("\n  1640            1  2.43%\n")
+  })
+}
+
 test "bad input exits with 2" with scenarios {
   with_tool(() => {
     expect run_command("plots x -t 1% -c 1%") == error("x: no such file or folder")

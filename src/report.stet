@@ -9,6 +9,9 @@ import ./plan { Plan, Refusal }
 import ./rehearsal { Candidate, Rehearsal }
 import ./spread { Spread }
 
+// A plan with more different estimates than this has them grouped into bands.
+const most_listed = 40
+
 pub fn opening(forest: Forest, tolerance: Percent, confidence: Percent) -> Text {
   plots = forest.types.sum(forest_type => forest_type.volumes.size)
   truth = forest.true_volume()
@@ -37,7 +40,7 @@ pub fn refusal(reason: Refusal) -> Text {
   ])
 }
 
-pub fn results(found: Rehearsal, confidence: Percent) -> Text {
+pub fn results(found: Rehearsal, confidence: Percent, lists_all: Bool) -> Text {
   samples = found.spread.sample_count()
   verdict = if found.candidate.is_accurate(confidence.share) { "yes" } else { "no" }
   summary: List<List<Text>> = [
@@ -47,17 +50,35 @@ pub fn results(found: Rehearsal, confidence: Percent) -> Text {
     ["Too high", count_text(found.score.too_high, samples)],
     ["Accurate enough", verdict],
     ["Average walking cost", found.candidate.cost.rounded_text()],
+    ["Lowest estimate", found.spread.lowest().exact_text()],
     ["Mean estimate", found.spread.mean().exact_text()],
+    ["Highest estimate", found.spread.highest().exact_text()],
   ]
 
-  "{indented_table(summary, [])}\n{spread_table(found.spread)}"
+  "{indented_table(summary, [])}\n{spread_table(found.spread, lists_all)}"
 }
 
-fn spread_table(estimates: Spread) -> Text {
+fn spread_table(estimates: Spread, lists_all: Bool) -> Text {
   samples = estimates.sample_count()
   var rows: List<List<Text>> = [["Estimate", "Samples", "Share"]]
-  for row in estimates.frequencies() {
-    rows.push([row.estimate.exact_text(), "{row.count}", share_text(row.count, samples)])
+  listed = if lists_all {
+    some(estimates.frequencies())
+  } else {
+    estimates.few_frequencies(most_listed)
+  }
+
+  if listed is some(frequencies) {
+    for row in frequencies {
+      rows.push([row.estimate.exact_text(), "{row.count}", share_text(row.count, samples)])
+    }
+  } else {
+    for band in estimates.bands() {
+      rows.push([
+        "{band.from} to under {band.below}",
+        "{band.count}",
+        share_text(band.count, samples),
+      ])
+    }
   }
 
   indented_table(rows, [:left, :right, :right])

@@ -8,6 +8,8 @@ import ./fraction { Fraction, natural }
 import ./plan { Take }
 import ./tally { Tally }
 
+const max_bands = 20
+
 // The forest's types are shared between two tallies, and a sample is one from each. Combining them
 // could take as many entries as the product of their sizes, and most questions don't need that.
 pub type Spread { scale: Scale, longer: Tally, shorter: Tally }
@@ -19,6 +21,9 @@ pub data TooLarge {}
 
 // How many samples give this estimate.
 pub data Frequency { estimate: Fraction, count: Nat }
+
+// How many samples give an estimate that's at least `from`, and less than `below`.
+pub data Band { from: Nat, below: Nat, count: Nat }
 
 // How many samples miss the tolerance on each side, and how many don't.
 pub data Score { too_low: Nat, within: Nat, too_high: Nat }
@@ -74,6 +79,52 @@ pub fn Spread.sample_count(self) -> Nat {
 pub fn Spread.frequencies(self) -> List<Frequency> {
   tally.combine(@longer, @shorter)
     .map(entry => Frequency { estimate: @estimate(entry.total), count: entry.count })
+}
+
+// The same, or none if there are more than `most` different estimates.
+pub fn Spread.few_frequencies(self, most: Int) -> List<Frequency>? {
+  // Combining tallies never shortens them, so a long one needn't be tried.
+  if @longer.size > most { return none }
+
+  all = @frequencies()
+  if all.size > most { none } else { all }
+}
+
+// Groups the estimates into at most `max_bands` bands of the same round width.
+pub fn Spread.bands(self) -> List<Band> {
+  low = @lowest_total() / @scale
+  high = @highest_total() / @scale
+  width = band_width(low, high)
+  first = low / width
+  edges = List.filled_by(high / width - first + 2, i => natural(first + i).mul(natural(width)))
+  below = tally.count_pairs_below(@longer, @shorter, edges.map(edge => edge.mul(natural(@scale))))
+  List.filled_by(edges.size - 1, i => Band {
+    from: edges[i],
+    below: edges[i + 1],
+    count: difference(below[i + 1], below[i]),
+  })
+}
+
+// The first of 1, 2, 5, 10, 20, 50 and so on that needs few enough bands.
+fn band_width(low: Int, high: Int) -> Int {
+  var power = 1
+  loop {
+    for width in [power, 2 * power, 5 * power] {
+      if high / width - low / width < max_bands { return width }
+    }
+
+    power *= 10
+  }
+}
+
+pub fn Spread.lowest(self) -> Fraction { @estimate(@lowest_total()) }
+
+pub fn Spread.highest(self) -> Fraction { @estimate(@highest_total()) }
+
+fn Spread.lowest_total(self) -> Int { @longer[0].total + @shorter[0].total }
+
+fn Spread.highest_total(self) -> Int {
+  @longer[@longer.size - 1].total + @shorter[@shorter.size - 1].total
 }
 
 // The average of all the samples' estimates.

@@ -91,3 +91,35 @@ test "the score matches a list of every sample" (stands: Stands, tolerance: u8) 
     errors.count(error => error > allowed),
   )
 }
+
+test "the bands and the extremes match a list of every sample" (stands: Stands) {
+  spread = spread_of(stands)
+  estimates = trials.estimates(stands).sorted()
+  expect spread.lowest().exact_text() == in_parts(estimates[0])
+  expect spread.highest().exact_text() == in_parts(estimates[estimates.size - 1])
+
+  bands = spread.bands()
+  expect bands.size <= 20
+  var counted = 0
+  for i, band in bands {
+    from = ("{band.from}".to_int() else panic("an edge is small")) * trials.parts
+    below = ("{band.below}".to_int() else panic("an edge is small")) * trials.parts
+    inside = estimates.count(estimate => from <= estimate < below)
+    expect band.count == natural(inside)
+    expect i == 0 or band.from == bands[i - 1].below
+    counted += inside
+  }
+
+  expect counted == estimates.size
+}
+
+test "the last band may end above the largest Int" {
+  bands = Spread.of(forest_with([[0, Int.max_value() / 2 - 1]]), [1]).bands()
+  expect bands.size == 19 and "{bands[18].below} {bands[18].count}" == "9500000000000000000 1"
+}
+
+test "a few estimates are listed only if they're few once combined" {
+  spread = Spread.of(forest_with([[1, 2, 4], [10, 11]]), [2, 1])
+  expect spread.few_frequencies(6) == spread.frequencies()
+  expect spread.few_frequencies(each(2, 5)) is none
+}
