@@ -11,6 +11,7 @@ Plan quick: pine 1 of 4, oak 1 of 3
   Lowest estimate       190
   Mean estimate         250
   Highest estimate      301
+  Standard error        31.97
 
   Estimate  Samples  Share
   190             1  8.33%
@@ -36,6 +37,7 @@ Plan balanced: pine 1 of 4, oak 2 of 3
   Lowest estimate       212 1/2
   Mean estimate         250
   Highest estimate      292
+  Standard error        22.26
 
   Estimate  Samples  Share
   212 1/2         1  8.33%
@@ -61,6 +63,7 @@ Plan careful: pine 3 of 4, oak 2 of 3
   Lowest estimate       228 1/2
   Mean estimate         250
   Highest estimate      276
+  Standard error        14.53
 
   Estimate  Samples  Share
   228 1/2         1  8.33%

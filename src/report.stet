@@ -53,6 +53,7 @@ pub fn results(found: Rehearsal, confidence: Percent, lists_all: Bool) -> Text {
     ["Lowest estimate", found.spread.lowest().exact_text()],
     ["Mean estimate", found.spread.mean().exact_text()],
     ["Highest estimate", found.spread.highest().exact_text()],
+    ["Standard error", found.spread.variance().square_root_text()],
   ]
 
   "{indented_table(summary, [])}\n{spread_table(found.spread, lists_all)}"

@@ -137,6 +137,12 @@ pub fn Spread.mean(self) -> Fraction {
   }
 }
 
+// The square of the standard error. The two tallies are independent, so their variances add.
+pub fn Spread.variance(self) -> Fraction {
+  unit = @estimate(1)
+  tally.variance(@longer).add(tally.variance(@shorter)).mul(unit).mul(unit)
+}
+
 // An estimate is within tolerance if it's off by no more than that share of the true volume.
 pub fn Spread.score(self, true_volume: Nat, tolerance: Fraction) -> Score {
   // Totals are whole numbers, so rounding the margin down shuts none out.

@@ -48,6 +48,17 @@ test "the mean estimate is the true volume" (stands: Stands) {
   expect spread_of(stands).mean().exact_text() == "{trials.true_volume(stands)}"
 }
 
+test "the variance matches a list of every sample" (stands: Stands) {
+  truth = trials.true_volume(stands) * trials.parts
+  estimates = trials.estimates(stands)
+  expected = Fraction {
+    numerator: natural(estimates.sum(estimate => (estimate - truth).pow(2))),
+    denominator: natural(estimates.size * trials.parts.pow(2)),
+  }
+
+  expect spread_of(stands).variance().exact_text() == expected.exact_text()
+}
+
 test "totals that don't fit are refused, and the largest that fit are exact" {
   largest = Int.max_value() / 2 - 1
   expect shown(Spread.of(forest_with([[0, largest]]), [1]).frequencies())

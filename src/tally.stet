@@ -1,6 +1,6 @@
 // Counts samples by their totals, without listing them.
 import big { Nat }
-import ./fraction { natural }
+import ./fraction { Fraction, natural }
 
 pub type Total = Int where it >= 0
 
@@ -61,6 +61,21 @@ pub fn sum_of_totals(tally: [Entry]) -> Nat {
   var sum = Nat.zero()
   for entry in tally { sum = sum.add(entry.count.mul(natural(entry.total))) }
   sum
+}
+
+// The average squared distance of the samples' totals from their mean.
+pub fn variance(tally: [Entry]) -> Fraction {
+  var squares = Nat.zero()
+  for entry in tally {
+    squares = squares.add(entry.count.mul(natural(entry.total).pow(2)))
+  }
+
+  count = sample_count(tally)
+  Fraction {
+    numerator: squares.mul(count).checked_sub(sum_of_totals(tally).pow(2))
+      else panic("a variance is never negative"),
+    denominator: count.pow(2),
+  }
 }
 
 // How many of the samples in `combine(first, second)` have a total below each limit. This doesn't
