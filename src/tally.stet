@@ -1,4 +1,6 @@
 // Counts samples by their totals, without listing them.
+part combining
+
 import big { Nat }
 import ./fraction { Fraction, natural }
 
@@ -33,21 +35,6 @@ pub fn of_samples(values: [Total], size: Size) -> Tally {
   }
 
   by_size.swap_remove(size)
-}
-
-// The tally of every way to put a sample of `first` together with a sample of `second`.
-pub fn combine(first: [Entry], second: [Entry]) -> Tally {
-  if second.is_empty() { return [] }
-  if second is [only] {
-    return first.map(entry => Entry {
-      total: entry.total + only.total,
-      count: entry.count.mul(only.count),
-    })
-  }
-
-  // Halving keeps the two sides of each merge about the same size.
-  middle = second.size / 2
-  merge(combine(first, second[..middle]), combine(first, second[middle..]), 0)
 }
 
 pub fn sample_count(tally: [Entry]) -> Nat {

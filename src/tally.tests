@@ -52,3 +52,25 @@ test "a huge limit is above every total" {
   largest = of_samples([Int.max_value()], 1)
   expect count_pairs_below(largest, largest, [Nat.from_u64(1).shl(64)]) == [Nat.from_u64(1)]
 }
+
+// Entries that are close enough together for a grid, with counts of up to four digits.
+data Sketch { gap: Gap, count: u64, shift: Shift }
+type Gap = Int where 1 <= it <= 3
+type Shift = Int where 0 <= it <= 120
+type Sketches = List<Sketch> where 1 <= it.size <= 12
+
+fn sketched(sketches: [Sketch], step: Int) -> Tally {
+  var total = 0
+  sketches.map(sketch => {
+    total += sketch.gap * step
+    Entry { total, count: Nat.from_u64(sketch.count).shl(sketch.shift).add(natural(1)) }
+  })
+}
+
+test "a grid gives the same tally as merging" (first: Sketches, second: Sketches, step: Gap) {
+  first_tally = sketched(first, 2 * step)
+  second_tally = sketched(second, 3 * step)
+  expected = combine_by_merging(first_tally, second_tally)
+  expect combine_by_digits(first_tally, second_tally, step, natural(1)) == expected
+  expect combine(first_tally, second_tally) == expected
+}
