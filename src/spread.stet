@@ -5,6 +5,7 @@
 import big { Nat }
 import ./forest { Forest, ForestType }
 import ./fraction { Fraction, natural }
+import ./halves
 import ./plan { Take }
 import ./tally { Tally }
 
@@ -35,15 +36,23 @@ pub fn Spread.of(forest: Forest, takes: [Take]) -> Spread {
   scale = common_scale(forest.types, takes)
   if not totals_fit(forest.types, scale) { fail TooLarge {} }
 
-  var longer = tally.of_empty_sample(), shorter = tally.of_empty_sample()
-  for i, forest_type in forest.types {
-    weight = forest_type.volumes.size * scale / takes[i]
-    values: List<tally.Total> = forest_type.volumes.map(volume => volume * weight)
-    shorter = tally.combine(shorter, tally.of_samples(values, takes[i]))
-    if shorter.size > longer.size { swap(edit shorter, edit longer) }
+  tallies = List.filled_by(takes.size, i => type_tally(forest.types[i], takes[i], scale))
+  goes_left = halves.choose(tallies)
+  var left = tally.of_empty_sample(), right = tally.of_empty_sample()
+  for i, next in tallies {
+    if goes_left[i] { left = tally.combine(left, next) } else { right = tally.combine(right, next) }
   }
 
-  Spread { scale, longer, shorter }
+  if left.size < right.size { swap(edit left, edit right) }
+
+  Spread { scale, longer: left, shorter: right }
+}
+
+// What one type adds to a sample's total, in each of the ways to take `wanted` of its plots.
+fn type_tally(forest_type: ForestType, wanted: Take, scale: Scale) -> Tally {
+  weight = forest_type.volumes.size * scale / wanted
+  values: List<tally.Total> = forest_type.volumes.map(volume => volume * weight)
+  tally.of_samples(values, wanted)
 }
 
 // The least common denominator of the factors that the types are scaled up by.
