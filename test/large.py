@@ -1,0 +1,70 @@
+#!/usr/bin/env python3
+"""Runs the built program, $PROGRAM, on forests whose samples are far too many to list."""
+import math
+import os
+import random
+import re
+import subprocess
+from collections import Counter
+from fractions import Fraction
+from statistics import variance
+
+
+def rehearse(sizes, takes, largest_volume):
+    """Returns a random forest's volumes, and the report on one plan as a table of labels."""
+    rng = random.Random(1)
+    forest = [[rng.randint(0, largest_volume) for _ in range(size)] for size in sizes]
+    with open("plots.csv", "w") as plots:
+        print("plot,type,volume,cost", file=plots)
+        for i, volumes in enumerate(forest):
+            for j, volume in enumerate(volumes):
+                print(f"{i}-{j},t{i},{volume},1", file=plots)
+    with open("plans.csv", "w") as plans:
+        print("plan", *(f"t{i}" for i in range(len(takes))), sep=",", file=plans)
+        print("A", *takes, sep=",", file=plans)
+
+    command = [os.environ["PROGRAM"], "plots.csv", "plans.csv", "-t", "7.5%", "-c", "0%"]
+    output = subprocess.run(command, check=True, capture_output=True, text=True).stdout
+    rows = (re.split(r"\s{2,}", line.strip()) for line in output.splitlines())
+    return forest, {row[0]: row[1] for row in rows if len(row) > 1}
+
+
+def check_formulas(sizes, takes, largest_volume):
+    """Compares the report with the textbook's formulas for stratified sampling."""
+    forest, report = rehearse(sizes, takes, largest_volume)
+    samples = math.prod(map(math.comb, sizes, takes))
+    assert report["Possible samples"] == str(samples)
+    assert sum(int(count) for label, count in report.items() if "to under" in label) == samples
+    assert report["Mean estimate"] == str(sum(map(sum, forest)))
+    squared = sum(len(v) * (len(v) - n) * variance(v) / n for v, n in zip(forest, takes))
+    assert report["Standard error"] == f"{math.sqrt(squared):.2f}"
+
+
+def check_counts(sizes, takes, largest_volume):
+    """Compares the report with a plain count of the whole spread."""
+    forest, report = rehearse(sizes, takes, largest_volume)
+    scale = math.prod(takes)
+    spread = Counter({0: 1})
+    for volumes, take in zip(forest, takes):
+        ways = Counter({(0, 0): 1})
+        for volume in volumes:
+            ways += Counter({(n + 1, t + volume): c for (n, t), c in ways.items() if n < take})
+        combined = Counter()
+        for (taken, total), count in ways.items():
+            if taken == take:
+                for so_far, others in spread.items():
+                    combined[so_far + total * len(volumes) * scale // take] += count * others
+        spread = combined
+
+    truth = sum(map(sum, forest)) * scale
+    margin = truth * Fraction(75, 1000)
+    low = sum(count for total, count in spread.items() if total < truth - margin)
+    high = sum(count for total, count in spread.items() if total > truth + margin)
+    assert report["Too low"].split()[0] == str(low)
+    assert report["Too high"].split()[0] == str(high)
+    assert report["Within tolerance"].split()[0] == str(sum(spread.values()) - low - high)
+
+
+check_counts([90, 80, 75, 64], [30, 20, 30, 24], 7)
+check_formulas([100, 200, 300, 400], [10, 20, 30, 40], 300)
+check_formulas([41, 52, 63, 37, 47], [5, 7, 8, 6, 9], 150)
