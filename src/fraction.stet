@@ -5,6 +5,7 @@ pub data Fraction { numerator: Nat, denominator: Nat } where not denominator.is_
 
 pub fn natural(number: Int) -> Nat {
   require number >= 0
+  claim result.value() == number
 
   Nat.from_u64(u64(number))
 }
@@ -23,7 +24,17 @@ pub fn Fraction.parse(text: Str) -> Fraction? {
   }
 }
 
+pub spec fn Fraction.is_at_most(self, other: Fraction) -> Bool {
+  @numerator.value() * other.denominator.value() <= other.numerator.value() * @denominator.value()
+}
+
+pub proof fn order_is_transitive(a: Fraction, b: Fraction, c: Fraction) {
+  claim if a.is_at_most(b) and b.is_at_most(c) { a.is_at_most(c) }
+}
+
 pub fn Fraction.is_less_than(self, other: Fraction) -> Bool {
+  claim result == not other.is_at_most(self)
+
   @numerator.mul(other.denominator).compare(other.numerator.mul(@denominator)) < 0
 }
 

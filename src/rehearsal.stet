@@ -48,10 +48,41 @@ pub fn Candidate.is_accurate(self, confidence: Fraction) -> Bool {
 
 // The cheapest plan that's accurate enough. A tie goes to the more accurate, and then the earlier.
 pub fn choose(candidates: [Candidate], confidence: Fraction) -> Candidate? {
+  // The chosen plan meets the requested accuracy.
+  claim if result is some(chosen) {
+    candidates.has(chosen) and confidence.is_at_most(chosen.hit_rate)
+  }
+
+  // If any plan meets it, then one is chosen, and it costs no more than that plan.
+  claim every other in candidates {
+    if confidence.is_at_most(other.hit_rate) {
+      result is some(chosen) and chosen.cost.is_at_most(other.cost)
+    }
+  }
+
   var best: Candidate? = none
-  for candidate in candidates {
+  for at, candidate in candidates {
+    invariant if best is some(leader) {
+      candidates.has(leader) and confidence.is_at_most(leader.hit_rate)
+    }
+
+    invariant every other in candidates[..at] {
+      if confidence.is_at_most(other.hit_rate) {
+        best is some(leader) and leader.cost.is_at_most(other.cost)
+      }
+    }
+
     if not candidate.is_accurate(confidence) { continue }
     if best is some(leader) and not candidate.beats(leader) { continue }
+
+    prove every other in candidates[..at] {
+      if confidence.is_at_most(other.hit_rate) { candidate.cost.is_at_most(other.cost) }
+    } by {
+      if best is some(leader) {
+        fraction.order_is_transitive(candidate.cost, leader.cost, other.cost)
+      }
+    }
+
     best = candidate
   }
 
