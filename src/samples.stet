@@ -1,5 +1,8 @@
 // What the claims mean by "all of a plan's samples". These definitions list the samples one by one.
 // They're only for proofs, and are never built.
+part proofs/averages
+
+import ./forest { ForestType }
 
 // Every way to take `size` of the plots numbered 0 to `count` - 1. The last plot is left out, or
 // else it's added to a sample of the others.
@@ -78,5 +81,69 @@ pub proof fn totals_belong_to_the_samples(values: [Int], count: Int, size: Int) 
   if count > 0 {
     totals_belong_to_the_samples(values, count - 1, size)
     totals_belong_to_the_samples(values, count - 1, size - 1)
+  }
+}
+
+// Each number of one list added to each number of the other.
+pub spec fn sums(firsts: [Int], seconds: [Int]) -> [Int] {
+  seconds.flat_map(second => shifted(firsts, second))
+}
+
+// What each sample of `wanted` plots estimates for their type, times `scale`.
+pub spec fn type_estimates(volumes: [Int], wanted: Int, scale: Int) -> [Int] {
+  totals(volumes, volumes.size, wanted).map(total => total * weight(volumes.size, wanted, scale))
+}
+
+pub spec fn weight(plots: Int, wanted: Int, scale: Int) -> Int {
+  if wanted > 0 { plots * scale / wanted } else { 0 }
+}
+
+// What each of a plan's samples estimates for the first `count` types together, times `scale`.
+pub spec fn estimates(types: [ForestType], takes: [Int], scale: Int, count: Int) -> [Int] {
+  decreases count
+
+  if not (0 < count <= min(types.size, takes.size)) { return [0] }
+  sums(
+    estimates(types, takes, scale, count - 1),
+    type_estimates(types[count - 1].volumes, takes[count - 1], scale),
+  )
+}
+
+// The plan skips no type, and at this scale no estimate has to be rounded.
+pub spec fn is_exact_plan(types: [ForestType], takes: [Int], scale: Int) -> Bool {
+  takes.size == types.size and every i in 0..types.size {
+    1 <= takes[i] <= types[i].volumes.size and (types[i].volumes.size * scale) % takes[i] == 0
+  }
+}
+
+pub spec fn true_volume(types: [ForestType]) -> Int {
+  types.sum(forest_type => forest_type.volumes.sum())
+}
+
+// A plan has samples, and their estimates average to the true volume exactly.
+pub proof fn estimates_are_unbiased(types: [ForestType], takes: [Int], scale: Int, count: Int) {
+  require is_exact_plan(types, takes, scale), 0 <= count <= types.size
+  decreases count
+  claim estimates(types, takes, scale, count).size > 0
+  claim estimates(types, takes, scale, count).sum()
+    == estimates(types, takes, scale, count).size * scale * true_volume(types[..count])
+
+  if count > 0 {
+    spec others = estimates(types, takes, scale, count - 1)
+    spec volumes = types[count - 1].volumes
+    spec last = type_estimates(volumes, takes[count - 1], scale)
+    estimates_are_unbiased(types, takes, scale, count - 1)
+    type_is_unbiased(volumes, takes[count - 1], scale)
+    sum_of_sums(others, last)
+    prove true_volume(types[..count]) == true_volume(types[..count - 1]) + volumes.sum()
+    means_add(
+      others.size,
+      others.sum(),
+      true_volume(types[..count - 1]),
+      last.size,
+      last.sum(),
+      volumes.sum(),
+      scale,
+    )
   }
 }

@@ -1,0 +1,111 @@
+// Why the estimates average to the true volume.
+part of samples
+
+spec fn binomial(count: Int, size: Int) -> Int {
+  decreases count
+  claim result >= 0
+  claim (result > 0) == (0 <= size <= max(count, 0))
+
+  if count <= 0 {
+    Int(size == 0)
+  } else {
+    binomial(count - 1, size) + binomial(count - 1, size - 1)
+  }
+}
+
+// Each plot is in size/count of the samples.
+proof fn share_with_a_plot(count: Int, size: Int) {
+  require count >= 1
+  decreases count
+  claim size * binomial(count, size) == count * binomial(count - 1, size - 1)
+
+  if count > 1 {
+    share_with_a_plot(count - 1, size)
+    share_with_a_plot(count - 1, size - 1)
+    prove binomial(count, size) == binomial(count - 1, size) + binomial(count - 1, size - 1)
+    prove binomial(count - 1, size - 1)
+      == binomial(count - 2, size - 1) + binomial(count - 2, size - 2)
+  }
+}
+
+proof fn sum_of_shifted(numbers: [Int], shift: Int) {
+  claim shifted(numbers, shift).sum() == numbers.sum() + numbers.size * shift
+}
+
+proof fn number_of_totals(values: [Int], count: Int, size: Int) {
+  decreases count
+  claim totals(values, count, size).size == binomial(count, size)
+
+  if count > 0 {
+    number_of_totals(values, count - 1, size)
+    number_of_totals(values, count - 1, size - 1)
+  }
+}
+
+proof fn sum_of_totals(values: [Int], count: Int, size: Int) {
+  require 0 <= count <= values.size
+  decreases count
+  claim totals(values, count, size).sum() == binomial(count - 1, size - 1) * values[..count].sum()
+
+  if count > 0 {
+    sum_of_totals(values, count - 1, size)
+    sum_of_totals(values, count - 1, size - 1)
+    number_of_totals(values, count - 1, size - 1)
+    sum_of_shifted(totals(values, count - 1, size - 1), values[count - 1])
+    prove values[..count].sum() == values[..count - 1].sum() + values[count - 1]
+    if count > 1 {
+      prove binomial(count - 1, size - 1)
+        == binomial(count - 2, size - 1) + binomial(count - 2, size - 2)
+    }
+  }
+}
+
+proof fn sum_of_multiples(numbers: [Int], factor: Int) {
+  claim numbers.map(number => number * factor).sum() == numbers.sum() * factor
+}
+
+proof fn type_is_unbiased(volumes: [Int], wanted: Int, scale: Int) {
+  require 1 <= wanted <= volumes.size, (volumes.size * scale) % wanted == 0
+  claim type_estimates(volumes, wanted, scale).size > 0
+  claim type_estimates(volumes, wanted, scale).sum()
+    == type_estimates(volumes, wanted, scale).size * scale * volumes.sum()
+
+  spec factor = weight(volumes.size, wanted, scale)
+  spec with_a_plot = binomial(volumes.size - 1, wanted - 1)
+  spec all = binomial(volumes.size, wanted)
+  number_of_totals(volumes, volumes.size, wanted)
+  sum_of_totals(volumes, volumes.size, wanted)
+  sum_of_multiples(totals(volumes, volumes.size, wanted), factor)
+  share_with_a_plot(volumes.size, wanted)
+  prove factor * wanted == volumes.size * scale
+  prove wanted * (with_a_plot * factor) == wanted * (all * scale)
+  prove with_a_plot * factor == all * scale
+  multiply_both_sides(with_a_plot * factor, all * scale, volumes.sum())
+}
+
+pub proof fn sum_of_sums(firsts: [Int], seconds: [Int]) {
+  decreases seconds.size
+  claim sums(firsts, seconds).size == firsts.size * seconds.size
+  claim sums(firsts, seconds).sum() == firsts.sum() * seconds.size + seconds.sum() * firsts.size
+
+  if seconds.last() is some(last) {
+    spec others = seconds[..seconds.size - 1]
+    sum_of_sums(firsts, others)
+    sum_of_shifted(firsts, last)
+    prove sums(firsts, seconds) == sums(firsts, others) + shifted(firsts, last)
+    prove seconds.sum() == others.sum() + last
+  }
+}
+
+proof fn means_add(
+  size: Int,
+  sum: Int,
+  mean: Int,
+  other_size: Int,
+  other_sum: Int,
+  other_mean: Int,
+  scale: Int,
+) {
+  require sum == size * scale * mean, other_sum == other_size * scale * other_mean
+  claim sum * other_size + other_sum * size == size * other_size * scale * (mean + other_mean)
+}
