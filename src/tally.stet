@@ -1,8 +1,9 @@
 // Counts samples by their totals, without listing them.
-part combining
+part combining, proofs/tallies
 
 import big { Nat }
 import ./fraction { Fraction, natural }
+import ./samples { shifted }
 
 pub type Total = Int where it >= 0
 
@@ -12,25 +13,84 @@ pub data Entry { total: Total, count: Nat }
 // A tally is a list of entries in rising order of total, with one entry for each total that occurs.
 pub type Tally = List<Entry>
 
+pub spec fn is_rising(tally: [Entry]) -> Bool {
+  every i in 0..tally.size {
+    every j in 0..i { tally[j].total < tally[i].total }
+  }
+}
+
+// The total of each of the tally's samples.
+pub spec fn listed(tally: [Entry]) -> [Int] {
+  tally.flat_map(entry => repeated(entry.total, entry.count.value()))
+}
+
+pub spec fn repeated(total: Int, count: Int) -> [Int] {
+  decreases count
+
+  if count <= 0 { [] } else { repeated(total, count - 1) + [total] }
+}
+
+// The tally counts just these totals, each as often as it occurs.
+pub spec fn tallies(tally: [Entry], totals: [Int]) -> Bool { is_permutation(listed(tally), totals) }
+
 // The tally of one sample that has no plots.
-pub fn of_empty_sample() -> Tally { [Entry { total: 0, count: natural(1) }] }
+pub fn of_empty_sample() -> Tally {
+  claim is_rising(result) and listed(result) == [0]
+
+  [Entry { total: 0, count: natural(1) }]
+}
 
 // The tally of every way to take `size` different plots, each of which adds its value to the total.
 pub fn of_samples(values: [Total], size: Size) -> Tally {
   require size <= values.size
+  claim is_rising(result) and tallies(result, samples.totals(values, values.size, size))
 
   // by_size[k] tallies the samples of k plots from among those seen so far.
   var by_size = List.filled(size + 1, Tally())
   by_size[0] = of_empty_sample()
+  prove every k in 1..size + 1 { tallies(by_size[k], samples.totals(values, 0, k)) }
   for at, value in values {
-    // A smaller sample than this can no longer be filled from the plots that remain.
-    smallest = max(size - (values.size - at - 1), 1)
-
-    // Going down means that by_size[k - 1] doesn't have this plot yet, so it's never taken twice.
-    for k in reverse smallest..min(at + 1, size) + 1 {
-      by_size[k] = merge(replace(edit by_size[k], []), by_size[k - 1], value)
+    invariant by_size.size == size + 1 and every row in by_size { is_rising(row) }
+    invariant every k in max(size - (values.size - at), 0)..size + 1 {
+      tallies(by_size[k], samples.totals(values, at, k))
     }
 
+    // A smaller sample than this can no longer be filled from the plots that remain.
+    smallest = max(size - (values.size - at - 1), 1)
+    largest = min(at + 1, size)
+    spec before = by_size
+
+    // Going down means that by_size[k - 1] doesn't have this plot yet, so it's never taken twice.
+    for k in reverse smallest..largest + 1 {
+      invariant by_size.size == size + 1 and every row in by_size { is_rising(row) }
+      invariant every i in 0..size + 1 {
+        if i < k or i > largest { identical(by_size[i], before[i]) }
+      }
+
+      invariant every i in k..largest + 1 { tallies(by_size[i], samples.totals(values, at + 1, i)) }
+
+      by_size[k] = merge(replace(edit by_size[k], []), by_size[k - 1], value)
+      proof merge_joins_lists(
+        by_size[k],
+        before[k],
+        before[k - 1],
+        value,
+        samples.totals(values, at, k),
+        samples.totals(values, at, k - 1),
+      )
+      prove tallies(by_size[k], samples.totals(values, at + 1, k))
+    }
+
+    prove every k in largest + 1..size + 1 {
+      tallies(by_size[k], samples.totals(values, at + 1, k))
+    } by {
+      no_samples(values, at, k)
+      no_samples(values, at + 1, k)
+      prove samples.totals(values, at + 1, k) == samples.totals(values, at, k)
+    }
+
+    proof one_empty_sample(values, at)
+    proof one_empty_sample(values, at + 1)
     if smallest > 1 { by_size[smallest - 1] = [] }
   }
 
@@ -98,10 +158,27 @@ fn count_below(first: [Entry], running: [Nat], second: [Entry], limit: Nat) -> N
 
 // The samples of `base`, along with those of `extra` once `shift` is added to their totals.
 fn merge(take base: Tally, extra: [Entry], shift: Total) -> Tally {
+  claim is_merge(result, old base, extra, shift)
+  claim if is_rising(old base) and is_rising(extra) { is_rising(result) }
+
+  spec bases = base
+  spec are_rising = is_rising(base) and is_rising(extra)
   var merged = Tally(), next = 0
   merged.reserve(max(base.size, extra.size))
-  for entry in take base {
+  for at, entry in take base {
+    invariant 0 <= next <= extra.size and is_merge(merged, bases[..at], extra[..next], shift)
+    invariant if are_rising {
+      is_rising(merged) and is_below(merged, bases, at, 0) and is_below(merged, extra, next, shift)
+    }
+
     while next < extra.size and extra[next].total + shift < entry.total {
+      invariant 0 <= next <= extra.size and is_merge(merged, bases[..at], extra[..next], shift)
+      invariant if are_rising {
+        is_rising(merged)
+          and is_below(merged, bases, at, 0)
+          and is_below(merged, extra, next, shift)
+      }
+
       merged.push(Entry { total: extra[next].total + shift, count: extra[next].count })
       next += 1
     }
@@ -114,8 +191,11 @@ fn merge(take base: Tally, extra: [Entry], shift: Total) -> Tally {
     }
   }
 
-  for entry in extra[next..] {
-    merged.push(Entry { total: entry.total + shift, count: entry.count })
+  for at in next..extra.size {
+    invariant is_merge(merged, bases, extra[..at], shift)
+    invariant if are_rising { is_rising(merged) and is_below(merged, extra, at, shift) }
+
+    merged.push(Entry { total: extra[at].total + shift, count: extra[at].count })
   }
 
   merged
