@@ -3,21 +3,51 @@ part of tally
 
 // The tally of every way to put a sample of `first` together with a sample of `second`.
 pub fn combine(first: [Entry], second: [Entry]) -> Tally {
-  if first.is_empty() or second.is_empty() { return [] }
+  claim tallies(result, sums(listed(first), listed(second)))
+  claim if is_rising(first) { is_rising(result) }
+
+  if first.is_empty() or second.is_empty() {
+    prove counts_pairs([], first, second, 1) by {
+      prove every total: u64 { pairs_at(first, second, total) == 0 } by {
+        pairs_outside_range(first, second, total)
+      }
+    }
+
+    proof pairs_are_sums([], first, second)
+    return []
+  }
+
+  first_step = common_step(first)
+  second_step = common_step(second)
+  step = max(first_step.gcd(second_step), 1)
+  proof finer_grid(first, first_step, step)
+  proof finer_grid(second, second_step, step)
 
   // A grid pays off if it has fewer slots than there are pairs of entries to fill them.
-  step = max(common_step(first).gcd(common_step(second)), 1)
-  if i128(span(first) / step) + span(second) / step < i128(first.size) * second.size {
+  is_dense = i128(span(first) / step) + span(second) / step < i128(first.size) * second.size
+  combined = if is_dense {
     combine_by_digits(first, second, step, natural(1))
   } else {
     combine_by_merging(first, second)
   }
+
+  proof pairs_are_sums(combined, first, second)
+  combined
 }
 
 // The greatest common divisor of the totals.
 pub fn common_step(tally: [Entry]) -> Total {
+  claim is_on_grid(tally, result)
+
   var step: Total = 0
-  for entry in tally { step = step.gcd(entry.total) }
+  for at, entry in tally {
+    invariant is_on_grid(tally[..at], step)
+
+    finer = step.gcd(entry.total)
+    proof finer_grid(tally[..at], step, finer)
+    step = finer
+  }
+
   step
 }
 
@@ -31,15 +61,29 @@ pub fn span(tally: [Entry]) -> Int {
 fn combine_by_merging(first: [Entry], second: [Entry]) -> Tally {
   require not second.is_empty()
 
+  claim counts_pairs(result, first, second, 1)
+  claim if is_rising(first) { is_rising(result) }
+
   if second is [only] {
-    return first.map(entry => Entry {
+    combined = first.map(entry => Entry {
       total: entry.total + only.total,
       count: entry.count.mul(only.count),
     })
+
+    prove every total: u64 { count_at(combined, total) == pairs_at(first, second, total) } by {
+      count_with_one_entry(combined, first, only, total)
+    }
+
+    return combined
   }
 
   // Halving keeps the two sides of each merge about the same size.
   middle = second.size / 2
+  prove every total: u64 {
+    pairs_at(first, second, total)
+      == pairs_at(first, second[..middle], total) + pairs_at(first, second[middle..], total)
+  }
+
   merge(combine_by_merging(first, second[..middle]), combine_by_merging(first, second[middle..]), 0)
 }
 
@@ -50,8 +94,20 @@ type Digit = Int where 0 <= it < digit_base
 
 // Combines the tallies by long multiplication, and multiplies each count by `factor`.
 fn combine_by_digits(first: [Entry], second: [Entry], step: Int, factor: Nat) -> Tally {
+  proved require step >= 1, is_on_grid(first, step), is_on_grid(second, step)
+  claim is_rising(result) and counts_pairs(result, first, second, factor.value())
+
+  proof pairs_commute(first, second)
   if has_long_count(first) {
     (low, high) = split_off_digit(first)
+    prove every total: u64 {
+      factor.value() * pairs_at(first, second, total)
+        == factor.value() * pairs_at(low, second, total)
+          + factor.value() * digit_base * pairs_at(high, second, total)
+    } by {
+      pairs_by_digits(first, low, high, second, total)
+    }
+
     carried = combine_by_digits(high, second, step, factor.mul(natural(digit_base)))
     return merge(carried, combine_by_digits(low, second, step, factor), 0)
   }
@@ -73,9 +129,13 @@ fn has_long_count(tally: [Entry]) -> Bool {
 
 // The last digit of each count, and the rest of it. Both keep every total, even with a count of 0.
 fn split_off_digit(tally: [Entry]) -> (Tally, Tally) {
+  claim is_split(tally, result.0, result.1)
+
   base = natural(digit_base)
   var low = Tally(), high = Tally()
-  for entry in tally {
+  for at, entry in tally {
+    invariant is_split(tally[..at], low, high)
+
     parts = entry.count.div_rem(base) else panic("the base isn't 0")
     low.push(Entry { total: entry.total, count: parts.remainder })
     high.push(Entry { total: entry.total, count: parts.quotient })
@@ -88,6 +148,16 @@ fn split_off_digit(tally: [Entry]) -> (Tally, Tally) {
 data Term { slot: Size, count: Digit }
 
 fn terms(tally: [Entry], step: Int) -> List<Term> {
+  require not tally.is_empty()
+  proved require step >= 1, is_on_grid(tally, step)
+  claim are_terms(result, tally, tally[0].total, step)
+
+  prove every entry in tally {
+    (entry.total - tally[0].total) / step * step == entry.total - tally[0].total
+  } by {
+    whole_steps(entry.total, tally[0].total, step)
+  }
+
   tally.map(entry => Term {
     slot: (entry.total - tally[0].total) / step,
     count: Int(entry.count.to_u64() else panic("the count is one digit")),
@@ -95,11 +165,26 @@ fn terms(tally: [Entry], step: Int) -> List<Term> {
 }
 
 fn combine_on_grid(first: [Entry], second: [Entry], step: Int, factor: Nat) -> Tally {
-  slots =
-    multiply(terms(first, step), terms(second, step), span(first) / step + span(second) / step + 1)
+  proved require step >= 1, is_on_grid(first, step), is_on_grid(second, step)
+  claim is_rising(result) and counts_pairs(result, second, first, factor.value())
+
+  outer = terms(first, step)
+  inner = terms(second, step)
+  slots = multiply(outer, inner, span(first) / step + span(second) / step + 1, proof_only(step))
   lowest = first[0].total + second[0].total
+  prove every total: u64 {
+    pairs_at(second, first, total) == slots_at(slots, slots.size, step, total - lowest)
+  } by {
+    pairs_in_terms(outer, first, first[0].total, inner, second, second[0].total, step, total)
+  }
+
   var combined = Tally()
   for slot, count in slots {
+    invariant is_rising(combined) and every entry in combined { entry.total < lowest + slot * step }
+    invariant every total: u64 {
+      count_at(combined, total) == factor.value() * slots_at(slots, slot, step, total - lowest)
+    }
+
     if count == 0 { continue }
     combined.push(Entry {
       total: lowest + slot * step,
@@ -110,10 +195,41 @@ fn combine_on_grid(first: [Entry], second: [Entry], step: Int, factor: Nat) -> T
   combined
 }
 
-fn multiply(outer: [Term], inner: [Term], slot_count: Size) -> List<i128> {
+fn multiply(outer: [Term], inner: [Term], slot_count: Size, step: ProofOnly<Int>) -> List<i128> {
+  claim every count in result { count >= 0 }
+  claim every offset: i128 {
+    slots_at(result, result.size, step, offset) == products_at(outer, inner, step, offset)
+  }
+
   var slots = List.filled(slot_count, i128(0))
-  for a in outer {
-    for b in inner { slots[a.slot + b.slot] += i128(a.count) * b.count }
+  prove every offset: i128 { slots_at(slots, slot_count, step, offset) == 0 } by {
+    empty_slots(slots, slot_count, step, offset)
+  }
+
+  for i, a in outer {
+    invariant slots.size == slot_count and every count in slots { count >= 0 }
+    invariant every offset: i128 {
+      slots_at(slots, slot_count, step, offset) == products_at(outer[..i], inner, step, offset)
+    }
+
+    for j, b in inner {
+      invariant slots.size == slot_count and every count in slots { count >= 0 }
+      invariant every offset: i128 {
+        slots_at(slots, slot_count, step, offset)
+          == products_at(outer[..i], inner, step, offset)
+            + a.count * terms_at(inner[..j], step, offset - a.slot * step)
+      }
+
+      spec before = slots
+      slots[a.slot + b.slot] += i128(a.count) * b.count
+      prove every offset: i128 {
+        slots_at(slots, slot_count, step, offset)
+          == slots_at(before, slot_count, step, offset)
+            + if b.slot * step == offset - a.slot * step { a.count * b.count } else { 0 }
+      } by {
+        add_to_slot(before, slots, a.slot + b.slot, slot_count, step, offset)
+      }
+    }
   }
 
   slots

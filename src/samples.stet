@@ -1,6 +1,6 @@
 // What the claims mean by "all of a plan's samples". These definitions list the samples one by one.
 // They're only for proofs, and are never built.
-part proofs/averages
+part proofs/averages, proofs/lists
 
 import ./forest { ForestType }
 

@@ -1,9 +1,9 @@
 // Counts samples by their totals, without listing them.
-part combining, proofs/tallies
+part combining, proofs/tallies, proofs/pairs
 
 import big { Nat }
 import ./fraction { Fraction, natural }
-import ./samples { shifted }
+import ./samples { shifted, sums }
 
 pub type Total = Int where it >= 0
 

@@ -10,6 +10,27 @@ proof fn count_outside_range(tally: [Entry], total: Int) {
   claim if total < 0 or total > Int.max_value() { count_at(tally, total) == 0 }
 }
 
+proof fn sum_of_repeated(total: Int, count: Int, f: fn(Int) -> Int) {
+  require count >= 0
+  decreases count
+  claim repeated(total, count).sum(f) == count * f(total)
+
+  if count > 0 { sum_of_repeated(total, count - 1, f) }
+}
+
+// A sum over the samples can be taken an entry at a time.
+proof fn sum_by_entries(tally: [Entry], f: fn(Int) -> Int) {
+  decreases tally.size
+  claim listed(tally).sum(f) == tally.sum(entry => entry.count.value() * f(entry.total))
+
+  if tally.last() is some(last) {
+    spec others = tally[..tally.size - 1]
+    sum_by_entries(others, f)
+    sum_of_repeated(last.total, last.count.value(), f)
+    prove listed(tally) == listed(others) + repeated(last.total, last.count.value())
+  }
+}
+
 proof fn count_in_repeated(number: Int, count: Int, total: Int) {
   require count >= 0
   decreases count
@@ -28,10 +49,6 @@ proof fn count_in_listed(tally: [Entry], total: Int) {
     count_in_repeated(last.total, last.count.value(), total)
     prove listed(tally) == listed(others) + repeated(last.total, last.count.value())
   }
-}
-
-proof fn count_in_shifted(numbers: [Int], shift: Int, total: Int) {
-  claim shifted(numbers, shift).count_of(total) == numbers.count_of(total - shift)
 }
 
 // Code is proved for each total in a u64, since the sum of two totals can't be outside that.
@@ -73,7 +90,7 @@ proof fn merge_joins_lists(
     count_outside_range(extra, total - shift)
     permutation_count_of(listed(base), bases, total)
     permutation_count_of(listed(extra), extras, total - shift)
-    count_in_shifted(extras, shift, total)
+    samples.count_in_shifted(extras, shift, total)
     prove count_at(merged, total) == count_at(base, total) + count_at(extra, total - shift)
   }
 }
