@@ -2,20 +2,27 @@
 //
 // A sample scales each type's sampled volume up by (plots in the type / plots taken), and adds the
 // results. To keep that exact in whole numbers, a sample's *total* is its estimate times `scale`.
+part proofs/scales
+
 import big { Nat }
 import ./forest { Forest, ForestType }
 import ./fraction { Fraction, natural }
 import ./halves
 import ./plan { Take }
-import ./tally { Tally }
+import ./samples
+import ./tally { Tally, is_rising, listed }
 
 const max_bands = 20
 
 // The forest's types are shared between two tallies, and a sample is one from each. Combining them
 // could take as many entries as the product of their sizes, and most questions don't need that.
-pub type Spread { scale: Scale, longer: Tally, shorter: Tally }
+pub type Spread { pub readonly scale: Scale, longer: Tally, shorter: Tally }
+  claim is_rising(@longer)
 
-type Scale = Int where it >= 1
+// The total of each sample.
+pub spec fn Spread.totals(self) -> [Int] { samples.sums(listed(@longer), listed(@shorter)) }
+
+pub type Scale = Int where it >= 1
 
 // The plan's totals wouldn't fit in an Int.
 pub data TooLarge {}
@@ -33,6 +40,15 @@ pub fn Spread.of(forest: Forest, takes: [Take]) -> Spread {
   require takes.size == forest.types.size
   require every i, forest_type in forest.types { 1 <= takes[i] <= forest_type.volumes.size }
 
+  // Every possible sample is counted once, under its own estimate, and nothing is rounded.
+  claim if succeeds {
+    samples.is_exact_plan(forest.types, takes, result.scale)
+      and is_permutation(
+        result.totals(),
+        samples.estimates(forest.types, takes, result.scale, takes.size),
+      )
+  }
+
   scale = common_scale(forest.types, takes)
   if not totals_fit(forest.types, scale) { fail TooLarge {} }
 
@@ -40,7 +56,25 @@ pub fn Spread.of(forest: Forest, takes: [Take]) -> Spread {
   goes_left = halves.choose(tallies)
   var left = tally.of_empty_sample(), right = tally.of_empty_sample()
   for i, next in tallies {
-    if goes_left[i] { left = tally.combine(left, next) } else { right = tally.combine(right, next) }
+    invariant is_rising(left) and is_rising(right)
+    invariant samples.are_halves(
+      listed(left),
+      listed(right),
+      samples.estimates(forest.types, takes, scale, i),
+    )
+
+    spec old_left = listed(left)
+    spec old_right = listed(right)
+    spec so_far = samples.estimates(forest.types, takes, scale, i)
+    spec added = samples.type_estimates(forest.types[i].volumes, takes[i], scale)
+    prove tally.tallies(next, added)
+    if goes_left[i] {
+      left = tally.combine(left, next)
+      proof samples.add_to_half(old_right, old_left, so_far, listed(next), added, listed(left))
+    } else {
+      right = tally.combine(right, next)
+      proof samples.add_to_half(old_left, old_right, so_far, listed(next), added, listed(right))
+    }
   }
 
   if left.size < right.size { swap(edit left, edit right) }
@@ -50,19 +84,36 @@ pub fn Spread.of(forest: Forest, takes: [Take]) -> Spread {
 
 // What one type adds to a sample's total, in each of the ways to take `wanted` of its plots.
 fn type_tally(forest_type: ForestType, wanted: Take, scale: Scale) -> Tally {
+  require wanted >= 1
+  claim tally.tallies(result, samples.type_estimates(forest_type.volumes, wanted, scale))
+
   weight = forest_type.volumes.size * scale / wanted
   values: List<tally.Total> = forest_type.volumes.map(volume => volume * weight)
+  proof samples.weighted_totals(forest_type.volumes, values, weight, values.size, wanted)
   tally.of_samples(values, wanted)
 }
 
 // The least common denominator of the factors that the types are scaled up by.
 fn common_scale(types: [ForestType], takes: [Take]) -> Scale {
   require takes.size == types.size, every wanted in takes { wanted >= 1 }
+  claim if succeeds {
+    every i in 0..types.size { (types[i].volumes.size * result) % takes[i] == 0 }
+  }
 
   var scale: Scale = 1
   for i, forest_type in types {
-    denominator = takes[i] / takes[i].gcd(forest_type.volumes.size)
-    scale = scale.checked_mul(denominator / denominator.gcd(scale)) else fail TooLarge {}
+    invariant every j in 0..i { (types[j].volumes.size * scale) % takes[j] == 0 }
+
+    common = takes[i].gcd(forest_type.volumes.size)
+    denominator = takes[i] / common
+    shared = denominator.gcd(scale)
+    factor = denominator / shared
+    proof now_whole(forest_type.volumes.size, scale, takes[i], common, shared)
+    prove every j in 0..i { (types[j].volumes.size * (scale * factor)) % takes[j] == 0 } by {
+      still_whole(types[j].volumes.size, scale, takes[j], factor)
+    }
+
+    scale = scale.checked_mul(factor) else fail TooLarge {}
   }
 
   scale

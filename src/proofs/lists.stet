@@ -47,3 +47,106 @@ pub proof fn sums_commute_at(firsts: [Int], seconds: [Int], total: Int) {
     second => firsts.count_of(total - second),
   )
 }
+
+pub proof fn sums_commute(firsts: [Int], seconds: [Int]) {
+  claim is_permutation(sums(firsts, seconds), sums(seconds, firsts))
+
+  prove every total in sums(firsts, seconds) + sums(seconds, firsts) {
+    sums(firsts, seconds).count_of(total) == sums(seconds, firsts).count_of(total)
+  } by {
+    sums_commute_at(firsts, seconds, total)
+  }
+}
+
+proof fn reorder_seconds(firsts: [Int], seconds: [Int], reordered: [Int]) {
+  require is_permutation(seconds, reordered)
+  claim is_permutation(sums(firsts, seconds), sums(firsts, reordered))
+
+  prove every total in sums(firsts, seconds) + sums(firsts, reordered) {
+    sums(firsts, seconds).count_of(total) == sums(firsts, reordered).count_of(total)
+  } by {
+    count_in_sums(firsts, seconds, total)
+    count_in_sums(firsts, reordered, total)
+    permutation_sum(seconds, reordered, second => firsts.count_of(total - second))
+  }
+}
+
+proof fn shift_sums(firsts: [Int], seconds: [Int], shift: Int) {
+  decreases seconds.size
+  claim shifted(sums(firsts, seconds), shift) == sums(firsts, shifted(seconds, shift))
+
+  if seconds.last() is some(last) {
+    spec others = seconds[..seconds.size - 1]
+    shift_sums(firsts, others, shift)
+    prove sums(firsts, seconds) == sums(firsts, others) + shifted(firsts, last)
+    prove shifted(seconds, shift) == shifted(others, shift) + [last + shift]
+    prove shifted(shifted(firsts, last), shift) == shifted(firsts, last + shift)
+  }
+}
+
+proof fn sums_associate(firsts: [Int], seconds: [Int], thirds: [Int]) {
+  decreases thirds.size
+  claim sums(sums(firsts, seconds), thirds) == sums(firsts, sums(seconds, thirds))
+
+  if thirds.last() is some(last) {
+    spec others = thirds[..thirds.size - 1]
+    sums_associate(firsts, seconds, others)
+    shift_sums(firsts, seconds, last)
+    prove sums(seconds, thirds) == sums(seconds, others) + shifted(seconds, last)
+    prove sums(sums(firsts, seconds), thirds)
+      == sums(sums(firsts, seconds), others) + shifted(sums(firsts, seconds), last)
+  }
+}
+
+// These totals come from putting two halves together, whichever way around they are.
+pub spec fn are_halves(one: [Int], other: [Int], whole: [Int]) -> Bool {
+  is_permutation(sums(one, other), whole) and is_permutation(sums(other, one), whole)
+}
+
+// Adding a type to one half adds it to the whole.
+pub proof fn add_to_half(
+  kept: [Int],
+  half: [Int],
+  whole: [Int],
+  added: [Int],
+  reordered: [Int],
+  grown: [Int],
+) {
+  require are_halves(kept, half, whole),
+    is_permutation(added, reordered),
+    is_permutation(grown, sums(half, added))
+  claim are_halves(kept, grown, sums(whole, reordered))
+
+  reorder_seconds(kept, grown, sums(half, added))
+  sums_associate(kept, half, added)
+  sums_commute(sums(kept, half), added)
+  reorder_seconds(added, sums(kept, half), whole)
+  sums_commute(added, whole)
+  reorder_seconds(whole, added, reordered)
+  permutation_transitive(
+    sums(kept, grown),
+    sums(sums(kept, half), added),
+    sums(added, sums(kept, half)),
+  )
+  permutation_transitive(sums(kept, grown), sums(added, sums(kept, half)), sums(added, whole))
+  permutation_transitive(sums(kept, grown), sums(added, whole), sums(whole, added))
+  permutation_transitive(sums(kept, grown), sums(whole, added), sums(whole, reordered))
+  sums_commute(grown, kept)
+  permutation_transitive(sums(grown, kept), sums(kept, grown), sums(whole, reordered))
+}
+
+// Weighting each plot's volume weights each sample's total.
+pub proof fn weighted_totals(volumes: [Int], values: [Int], factor: Int, count: Int, size: Int) {
+  require values.size == volumes.size, count <= volumes.size
+  require every i in 0..volumes.size { values[i] == volumes[i] * factor }
+  decreases count
+  claim totals(values, count, size) == totals(volumes, count, size).map(total => total * factor)
+
+  if count > 0 {
+    weighted_totals(volumes, values, factor, count - 1, size)
+    weighted_totals(volumes, values, factor, count - 1, size - 1)
+    spec smaller = totals(volumes, count - 1, size - 1)
+    prove shifted(smaller.map(total => total * factor), values[count - 1])
+      == shifted(smaller, volumes[count - 1]).map(total => total * factor)
+  }
+}
