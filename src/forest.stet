@@ -53,6 +53,8 @@ pub fn Forest.parse(text: Str) -> Forest {
 }
 
 pub fn Forest.true_volume(self) -> Nat {
+  claim result.value() == @types.sum(forest_type => forest_type.volumes.sum())
+
   var total = Nat.zero()
   for forest_type in @types {
     for volume in forest_type.volumes { total = total.add(natural(volume)) }

@@ -2,7 +2,8 @@
 import ./forest { Forest }
 import ./fraction { Fraction, natural }
 import ./plan { Plan, Refusal }
-import ./spread { Score, Spread }
+import ./samples
+import ./spread { Score, Spread, is_within }
 
 // What the choice knows of a plan. `hit_rate` is the share of its samples that are within
 // tolerance.
@@ -14,10 +15,39 @@ pub data Rehearsal { candidate: Candidate, spread: Spread, score: Score }
 pub fn rehearse(forest: Forest, proposal: Plan, tolerance: Fraction) -> Rehearsal {
   require proposal.takes.size == forest.types.size
 
+  // A plan is refused just when it skips a forest type, or would have to take some plot twice.
+  claim (fails Refusal) == any i, forest_type in forest.types {
+    not (1 <= proposal.takes[i] <= forest_type.volumes.size)
+  }
+
+  claim if succeeds {
+    spec scale = result.spread.scale
+    spec truth = samples.true_volume(forest.types) * scale
+    spec all = samples.estimates(forest.types, proposal.takes, scale, forest.types.size)
+    samples.is_exact_plan(forest.types, proposal.takes, scale)
+      and result.candidate.hit_rate.denominator.value() == all.size
+      and result.candidate.hit_rate.numerator.value()
+        == all.count(estimate => is_within(estimate, truth, tolerance))
+  }
+
+  // The mean that's reported is the true volume exactly.
+  claim if succeeds {
+    if result.spread.mean() returns mean {
+      mean.numerator.value() == samples.true_volume(forest.types) * mean.denominator.value()
+    }
+  }
+
   if proposal.refusal(forest) is some(refusal) { fail refusal }
 
   estimates = Spread.of(forest, proposal.takes)
   score = estimates.score(forest.true_volume(), tolerance)
+  spec all = samples.estimates(forest.types, proposal.takes, estimates.scale, forest.types.size)
+  proof samples.estimates_are_unbiased(
+    forest.types, proposal.takes, estimates.scale, forest.types.size,
+  )
+  proof permutation_size(estimates.totals(), all)
+  prove estimates.totals().sum() == all.sum()
+
   candidate = Candidate {
     name: proposal.name,
     cost: average_cost(forest, proposal),

@@ -2,7 +2,7 @@
 //
 // A sample scales each type's sampled volume up by (plots in the type / plots taken), and adds the
 // results. To keep that exact in whole numbers, a sample's *total* is its estimate times `scale`.
-part proofs/scales
+part proofs/scales, proofs/scores
 
 import big { Nat }
 import ./forest { Forest, ForestType }
@@ -132,6 +132,9 @@ fn totals_fit(types: [ForestType], scale: Scale) -> Bool {
 }
 
 pub fn Spread.sample_count(self) -> Nat {
+  claim result.value() == @totals().size
+
+  proof samples.sum_of_sums(listed(@longer), listed(@shorter))
   tally.sample_count(@longer).mul(tally.sample_count(@shorter))
 }
 
@@ -189,6 +192,10 @@ fn Spread.highest_total(self) -> Int {
 
 // The average of all the samples' estimates.
 pub fn Spread.mean(self) -> Fraction {
+  claim result.numerator.value() == @totals().sum()
+  claim result.denominator.value() == @totals().size * @scale
+
+  proof samples.sum_of_sums(listed(@longer), listed(@shorter))
   from_longer = tally.sum_of_totals(@longer).mul(tally.sample_count(@shorter))
   from_shorter = tally.sum_of_totals(@shorter).mul(tally.sample_count(@longer))
   Fraction {
@@ -204,12 +211,39 @@ pub fn Spread.variance(self) -> Fraction {
 }
 
 // An estimate is within tolerance if it's off by no more than that share of the true volume.
+pub spec fn is_within(estimate: Int, truth: Int, tolerance: Fraction) -> Bool {
+  max(estimate - truth, truth - estimate) * tolerance.denominator.value()
+    <= tolerance.numerator.value() * truth
+}
+
 pub fn Spread.score(self, true_volume: Nat, tolerance: Fraction) -> Score {
+  claim result.within.value()
+    == @totals().count(total => is_within(total, true_volume.value() * @scale, tolerance))
+  claim result.too_low.value() + result.within.value() + result.too_high.value() == @totals().size
+
   // Totals are whole numbers, so rounding the margin down shuts none out.
   center = true_volume.mul(natural(@scale))
   margin = tolerance.mul(Fraction.whole(center)).floor()
   first_within = center.checked_sub(margin) else Nat.zero()  // No total is negative.
   first_too_high = center.add(margin).add(natural(1))
+
+  prove margin.value()
+    == tolerance.numerator.value() * center.value() / tolerance.denominator.value()
+  prove every total in @totals() {
+    is_within(total, center.value(), tolerance)
+      == (first_within.value() <= total < first_too_high.value())
+  } by {
+    tally.no_sum_is_negative(@longer, @shorter, total)
+    margin_is_exact(max(total - center.value(), center.value() - total), center.value(), tolerance)
+  }
+
+  proof count_between(
+    @totals(),
+    first_within.value(),
+    first_too_high.value(),
+    center.value(),
+    tolerance,
+  )
 
   below = tally.count_pairs_below(@longer, @shorter, [first_within, first_too_high])
   Score {

@@ -1,5 +1,5 @@
 // Counts samples by their totals, without listing them.
-part combining, proofs/tallies, proofs/pairs
+part combining, proofs/tallies, proofs/pairs, proofs/limits
 
 import big { Nat }
 import ./fraction { Fraction, natural }
@@ -98,6 +98,9 @@ pub fn of_samples(values: [Total], size: Size) -> Tally {
 }
 
 pub fn sample_count(tally: [Entry]) -> Nat {
+  claim result.value() == listed(tally).size
+
+  proof size_of_listed(tally)
   var count = Nat.zero()
   for entry in tally { count = count.add(entry.count) }
   count
@@ -105,8 +108,17 @@ pub fn sample_count(tally: [Entry]) -> Nat {
 
 // The sum of all the samples' totals.
 pub fn sum_of_totals(tally: [Entry]) -> Nat {
+  claim result.value() == listed(tally).sum()
+
+  proof sum_by_entries(tally, total => total)
   var sum = Nat.zero()
-  for entry in tally { sum = sum.add(entry.count.mul(natural(entry.total))) }
+  for at, entry in tally {
+    // Without this, the proof takes a long search.
+    invariant sum.value() == tally[..at].sum(done => done.count.value() * done.total)
+
+    sum = sum.add(entry.count.mul(natural(entry.total)))
+  }
+
   sum
 }
 
@@ -128,28 +140,53 @@ pub fn variance(tally: [Entry]) -> Fraction {
 // How many of the samples in `combine(first, second)` have a total below each limit. This doesn't
 // build that tally, which may be as long as the product of the two. Pass the longer one first.
 pub fn count_pairs_below(first: [Entry], second: [Entry], limits: [Nat]) -> List<Nat> {
+  proved require is_rising(first)
+  claim result.size == limits.size
+  claim every i in 0..limits.size {
+    result[i].value()
+      == sums(listed(first), listed(second)).count(total => total < limits[i].value())
+  }
+
   running = running_counts(first)
   limits.map(limit => count_below(first, running, second, limit))
 }
 
 // Item i is the number of samples in `tally[..i]`.
 fn running_counts(tally: [Entry]) -> List<Nat> {
+  claim is_running(result, tally)
+
   var running: List<Nat> = [Nat.zero()]
-  for at, entry in tally { running.push(running[at].add(entry.count)) }
+  for at, entry in tally {
+    invariant is_running(running, tally[..at])
+
+    running.push(running[at].add(entry.count))
+  }
+
   running
 }
 
 fn count_below(first: [Entry], running: [Nat], second: [Entry], limit: Nat) -> Nat {
+  proved require is_rising(first), is_running(running, first)
+  claim result.value() == sums(listed(first), listed(second)).count(total => total < limit.value())
+
+  proof sums_below(first, listed(second), limit.value())
+  proof sum_by_entries(second, other => shifted_below(first, other, limit.value()))
+
   // A limit that's too large for a u64 is above any sum of two totals.
   small_limit = limit.to_u64()
   var count = Nat.zero()
-  for other in second {
+  for at, other in second {
+    invariant count.value() == second[..at].sum(
+      entry => entry.count.value() * shifted_below(first, entry.total, limit.value())
+    )
+
     end = if small_limit is some(bound) {
       first.partition_point(entry => i128(entry.total) + other.total < bound)
     } else {
       first.size
     }
 
+    proof prefix_is_below(first, end, other.total, limit.value())
     count = count.add(running[end].mul(other.count))
   }
 
