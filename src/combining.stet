@@ -7,12 +7,6 @@ pub fn combine(first: [Entry], second: [Entry]) -> Tally {
   claim if is_rising(first) { is_rising(result) }
 
   if first.is_empty() or second.is_empty() {
-    prove counts_pairs([], first, second, 1) by {
-      prove every total: u64 { pairs_at(first, second, total) == 0 } by {
-        pairs_outside_range(first, second, total)
-      }
-    }
-
     proof pairs_are_sums([], first, second)
     return []
   }
@@ -20,7 +14,11 @@ pub fn combine(first: [Entry], second: [Entry]) -> Tally {
   first_step = common_step(first)
   second_step = common_step(second)
   step = max(first_step.gcd(second_step), 1)
+
+  // The step divides each tally's own step, and so all of its totals.
   proof finer_grid(first, first_step, step)
+
+  // The same goes for the second.
   proof finer_grid(second, second_step, step)
 
   // A grid pays off if it has fewer slots than there are pairs of entries to fill them.
@@ -31,6 +29,7 @@ pub fn combine(first: [Entry], second: [Entry]) -> Tally {
     combine_by_merging(first, second)
   }
 
+  // Either way gives the right count at each total, and so tallies the list of all the sums.
   proof pairs_are_sums(combined, first, second)
   combined
 }
@@ -40,13 +39,7 @@ pub fn common_step(tally: [Entry]) -> Total {
   claim is_on_grid(tally, result)
 
   var step: Total = 0
-  for at, entry in tally {
-    invariant is_on_grid(tally[..at], step)
-
-    finer = step.gcd(entry.total)
-    proof finer_grid(tally[..at], step, finer)
-    step = finer
-  }
+  for entry in tally { step = step.gcd(entry.total) }
 
   step
 }
@@ -79,11 +72,6 @@ fn combine_by_merging(first: [Entry], second: [Entry]) -> Tally {
 
   // Halving keeps the two sides of each merge about the same size.
   middle = second.size / 2
-  prove every total: u64 {
-    pairs_at(first, second, total)
-      == pairs_at(first, second[..middle], total) + pairs_at(first, second[middle..], total)
-  }
-
   merge(combine_by_merging(first, second[..middle]), combine_by_merging(first, second[middle..]), 0)
 }
 
@@ -133,9 +121,7 @@ fn split_off_digit(tally: [Entry]) -> (Tally, Tally) {
 
   base = natural(digit_base)
   var low = Tally(), high = Tally()
-  for at, entry in tally {
-    invariant is_split(tally[..at], low, high)
-
+  for entry in tally {
     parts = entry.count.div_rem(base) else panic("the base isn't 0")
     low.push(Entry { total: entry.total, count: parts.remainder })
     high.push(Entry { total: entry.total, count: parts.quotient })
@@ -151,12 +137,6 @@ fn terms(tally: [Entry], step: Int) -> List<Term> {
   require not tally.is_empty()
   proved require step >= 1, is_on_grid(tally, step)
   claim are_terms(result, tally, tally[0].total, step)
-
-  prove every entry in tally {
-    (entry.total - tally[0].total) / step * step == entry.total - tally[0].total
-  } by {
-    whole_steps(entry.total, tally[0].total, step)
-  }
 
   tally.map(entry => Term {
     slot: (entry.total - tally[0].total) / step,
@@ -202,18 +182,8 @@ fn multiply(outer: [Term], inner: [Term], slot_count: Size, step: ProofOnly<Int>
   }
 
   var slots = List.filled(slot_count, i128(0))
-  prove every offset: i128 { slots_at(slots, slot_count, step, offset) == 0 } by {
-    empty_slots(slots, slot_count, step, offset)
-  }
-
   for i, a in outer {
-    invariant slots.size == slot_count and every count in slots { count >= 0 }
-    invariant every offset: i128 {
-      slots_at(slots, slot_count, step, offset) == products_at(outer[..i], inner, step, offset)
-    }
-
     for j, b in inner {
-      invariant slots.size == slot_count and every count in slots { count >= 0 }
       invariant every offset: i128 {
         slots_at(slots, slot_count, step, offset)
           == products_at(outer[..i], inner, step, offset)

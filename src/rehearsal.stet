@@ -45,7 +45,6 @@ pub fn rehearse(forest: Forest, proposal: Plan, tolerance: Fraction) -> Rehearsa
   proof samples.estimates_are_unbiased(
     forest.types, proposal.takes, estimates.scale, forest.types.size,
   )
-  proof permutation_size(estimates.totals(), all)
   prove estimates.totals().sum() == all.sum()
 
   candidate = Candidate {
@@ -92,10 +91,6 @@ pub fn choose(candidates: [Candidate], confidence: Fraction) -> Candidate? {
 
   var best: Candidate? = none
   for at, candidate in candidates {
-    invariant if best is some(leader) {
-      candidates.has(leader) and confidence.is_at_most(leader.hit_rate)
-    }
-
     invariant every other in candidates[..at] {
       if confidence.is_at_most(other.hit_rate) {
         best is some(leader) and leader.cost.is_at_most(other.cost)

@@ -135,15 +135,5 @@ pub proof fn estimates_are_unbiased(types: [ForestType], takes: [Int], scale: In
     estimates_are_unbiased(types, takes, scale, count - 1)
     type_is_unbiased(volumes, takes[count - 1], scale)
     sum_of_sums(others, last)
-    prove true_volume(types[..count]) == true_volume(types[..count - 1]) + volumes.sum()
-    means_add(
-      others.size,
-      others.sum(),
-      true_volume(types[..count - 1]),
-      last.size,
-      last.sum(),
-      volumes.sum(),
-      scale,
-    )
   }
 }

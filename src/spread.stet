@@ -2,7 +2,7 @@
 //
 // A sample scales each type's sampled volume up by (plots in the type / plots taken), and adds the
 // results. To keep that exact in whole numbers, a sample's *total* is its estimate times `scale`.
-part proofs/scales, proofs/scores
+part proofs/scores
 
 import big { Nat }
 import ./forest { Forest, ForestType }
@@ -56,7 +56,6 @@ pub fn Spread.of(forest: Forest, takes: [Take]) -> Spread {
   goes_left = halves.choose(tallies)
   var left = tally.of_empty_sample(), right = tally.of_empty_sample()
   for i, next in tallies {
-    invariant is_rising(left) and is_rising(right)
     invariant samples.are_halves(
       listed(left),
       listed(right),
@@ -67,7 +66,6 @@ pub fn Spread.of(forest: Forest, takes: [Take]) -> Spread {
     spec old_right = listed(right)
     spec so_far = samples.estimates(forest.types, takes, scale, i)
     spec added = samples.type_estimates(forest.types[i].volumes, takes[i], scale)
-    prove tally.tallies(next, added)
     if goes_left[i] {
       left = tally.combine(left, next)
       proof samples.add_to_half(old_right, old_left, so_far, listed(next), added, listed(left))
@@ -102,18 +100,8 @@ fn common_scale(types: [ForestType], takes: [Take]) -> Scale {
 
   var scale: Scale = 1
   for i, forest_type in types {
-    invariant every j in 0..i { (types[j].volumes.size * scale) % takes[j] == 0 }
-
-    common = takes[i].gcd(forest_type.volumes.size)
-    denominator = takes[i] / common
-    shared = denominator.gcd(scale)
-    factor = denominator / shared
-    proof now_whole(forest_type.volumes.size, scale, takes[i], common, shared)
-    prove every j in 0..i { (types[j].volumes.size * (scale * factor)) % takes[j] == 0 } by {
-      still_whole(types[j].volumes.size, scale, takes[j], factor)
-    }
-
-    scale = scale.checked_mul(factor) else fail TooLarge {}
+    denominator = takes[i] / takes[i].gcd(forest_type.volumes.size)
+    scale = scale.checked_mul(denominator / denominator.gcd(scale)) else fail TooLarge {}
   }
 
   scale
@@ -236,14 +224,6 @@ pub fn Spread.score(self, true_volume: Nat, tolerance: Fraction) -> Score {
     tally.no_sum_is_negative(@longer, @shorter, total)
     margin_is_exact(max(total - center.value(), center.value() - total), center.value(), tolerance)
   }
-
-  proof count_between(
-    @totals(),
-    first_within.value(),
-    first_too_high.value(),
-    center.value(),
-    tolerance,
-  )
 
   below = tally.count_pairs_below(@longer, @shorter, [first_within, first_too_high])
   Score {

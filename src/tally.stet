@@ -78,15 +78,12 @@ pub fn of_samples(values: [Total], size: Size) -> Tally {
         samples.totals(values, at, k),
         samples.totals(values, at, k - 1),
       )
-      prove tallies(by_size[k], samples.totals(values, at + 1, k))
     }
 
     prove every k in largest + 1..size + 1 {
       tallies(by_size[k], samples.totals(values, at + 1, k))
     } by {
       no_samples(values, at, k)
-      no_samples(values, at + 1, k)
-      prove samples.totals(values, at + 1, k) == samples.totals(values, at, k)
     }
 
     proof one_empty_sample(values, at)
@@ -156,11 +153,7 @@ fn running_counts(tally: [Entry]) -> List<Nat> {
   claim is_running(result, tally)
 
   var running: List<Nat> = [Nat.zero()]
-  for at, entry in tally {
-    invariant is_running(running, tally[..at])
-
-    running.push(running[at].add(entry.count))
-  }
+  for at, entry in tally { running.push(running[at].add(entry.count)) }
 
   running
 }
@@ -229,7 +222,6 @@ fn merge(take base: Tally, extra: [Entry], shift: Total) -> Tally {
   }
 
   for at in next..extra.size {
-    invariant is_merge(merged, bases, extra[..at], shift)
     invariant if are_rising { is_rising(merged) and is_below(merged, extra, at, shift) }
 
     merged.push(Entry { total: extra[at].total + shift, count: extra[at].count })

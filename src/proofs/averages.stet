@@ -22,9 +22,6 @@ proof fn share_with_a_plot(count: Int, size: Int) {
   if count > 1 {
     share_with_a_plot(count - 1, size)
     share_with_a_plot(count - 1, size - 1)
-    prove binomial(count, size) == binomial(count - 1, size) + binomial(count - 1, size - 1)
-    prove binomial(count - 1, size - 1)
-      == binomial(count - 2, size - 1) + binomial(count - 2, size - 2)
   }
 }
 
@@ -52,16 +49,7 @@ proof fn sum_of_totals(values: [Int], count: Int, size: Int) {
     sum_of_totals(values, count - 1, size - 1)
     number_of_totals(values, count - 1, size - 1)
     sum_of_shifted(totals(values, count - 1, size - 1), values[count - 1])
-    prove values[..count].sum() == values[..count - 1].sum() + values[count - 1]
-    if count > 1 {
-      prove binomial(count - 1, size - 1)
-        == binomial(count - 2, size - 1) + binomial(count - 2, size - 2)
-    }
   }
-}
-
-proof fn sum_of_multiples(numbers: [Int], factor: Int) {
-  claim numbers.map(number => number * factor).sum() == numbers.sum() * factor
 }
 
 proof fn type_is_unbiased(volumes: [Int], wanted: Int, scale: Int) {
@@ -75,12 +63,8 @@ proof fn type_is_unbiased(volumes: [Int], wanted: Int, scale: Int) {
   spec all = binomial(volumes.size, wanted)
   number_of_totals(volumes, volumes.size, wanted)
   sum_of_totals(volumes, volumes.size, wanted)
-  sum_of_multiples(totals(volumes, volumes.size, wanted), factor)
   share_with_a_plot(volumes.size, wanted)
-  prove factor * wanted == volumes.size * scale
-  prove wanted * (with_a_plot * factor) == wanted * (all * scale)
   prove with_a_plot * factor == all * scale
-  multiply_both_sides(with_a_plot * factor, all * scale, volumes.sum())
 }
 
 pub proof fn sum_of_sums(firsts: [Int], seconds: [Int]) {
@@ -91,21 +75,5 @@ pub proof fn sum_of_sums(firsts: [Int], seconds: [Int]) {
   if seconds.last() is some(last) {
     spec others = seconds[..seconds.size - 1]
     sum_of_sums(firsts, others)
-    sum_of_shifted(firsts, last)
-    prove sums(firsts, seconds) == sums(firsts, others) + shifted(firsts, last)
-    prove seconds.sum() == others.sum() + last
   }
-}
-
-proof fn means_add(
-  size: Int,
-  sum: Int,
-  mean: Int,
-  other_size: Int,
-  other_sum: Int,
-  other_mean: Int,
-  scale: Int,
-) {
-  require sum == size * scale * mean, other_sum == other_size * scale * other_mean
-  claim sum * other_size + other_sum * size == size * other_size * scale * (mean + other_mean)
 }

@@ -14,11 +14,6 @@ proof fn size_of_listed(tally: [Entry]) {
   sum_by_entries(tally, _ => 1)
 }
 
-proof fn count_as_sum(numbers: [Int], shift: Int, limit: Int) {
-  claim shifted(numbers, shift).count(total => total < limit)
-    == numbers.sum(number => Int(number + shift < limit))
-}
-
 // How many samples are below the limit once `shift` is added to their totals.
 spec fn shifted_below(tally: [Entry], shift: Int, limit: Int) -> Int {
   tally.sum(entry => entry.count.value() * Int(entry.total + shift < limit))
@@ -42,9 +37,7 @@ proof fn sums_below(first: [Entry], seconds: [Int], limit: Int) {
   if seconds.last() is some(last) {
     spec others = seconds[..seconds.size - 1]
     sums_below(first, others, limit)
-    count_as_sum(listed(first), last, limit)
     sum_by_entries(first, number => Int(number + last < limit))
-    prove sums(listed(first), seconds) == sums(listed(first), others) + shifted(listed(first), last)
   }
 }
 
@@ -54,5 +47,4 @@ pub proof fn no_sum_is_negative(first: [Entry], second: [Entry], total: Int) {
 
   pairs_in_lists(first, second, total)
   pairs_outside_range(first, second, total)
-  count_of_positive(sums(listed(first), listed(second)), total)
 }

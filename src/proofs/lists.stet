@@ -14,30 +14,13 @@ pub proof fn count_in_sums(firsts: [Int], seconds: [Int], total: Int) {
     spec others = seconds[..seconds.size - 1]
     count_in_sums(firsts, others, total)
     count_in_shifted(firsts, last, total)
-    prove sums(firsts, seconds) == sums(firsts, others) + shifted(firsts, last)
   }
-}
-
-proof fn count_as_sum(numbers: [Int], other: Int, total: Int) {
-  claim numbers.count_of(total - other) == numbers.sum(number => Int(number + other == total))
 }
 
 pub proof fn sums_commute_at(firsts: [Int], seconds: [Int], total: Int) {
   claim sums(firsts, seconds).count_of(total) == sums(seconds, firsts).count_of(total)
 
   count_in_sums(firsts, seconds, total)
-  count_in_sums(seconds, firsts, total)
-  prove every first in firsts {
-    seconds.count_of(total - first) == seconds.sum(second => Int(first + second == total))
-  } by {
-    count_as_sum(seconds, first, total)
-  }
-
-  prove every second in seconds {
-    firsts.count_of(total - second) == firsts.sum(first => Int(first + second == total))
-  } by {
-    count_as_sum(firsts, second, total)
-  }
 
   sum_by_rows_or_columns(
     firsts,
@@ -66,8 +49,6 @@ proof fn reorder_seconds(firsts: [Int], seconds: [Int], reordered: [Int]) {
     sums(firsts, seconds).count_of(total) == sums(firsts, reordered).count_of(total)
   } by {
     count_in_sums(firsts, seconds, total)
-    count_in_sums(firsts, reordered, total)
-    permutation_sum(seconds, reordered, second => firsts.count_of(total - second))
   }
 }
 
@@ -78,9 +59,7 @@ proof fn shift_sums(firsts: [Int], seconds: [Int], shift: Int) {
   if seconds.last() is some(last) {
     spec others = seconds[..seconds.size - 1]
     shift_sums(firsts, others, shift)
-    prove sums(firsts, seconds) == sums(firsts, others) + shifted(firsts, last)
     prove shifted(seconds, shift) == shifted(others, shift) + [last + shift]
-    prove shifted(shifted(firsts, last), shift) == shifted(firsts, last + shift)
   }
 }
 
@@ -92,9 +71,6 @@ proof fn sums_associate(firsts: [Int], seconds: [Int], thirds: [Int]) {
     spec others = thirds[..thirds.size - 1]
     sums_associate(firsts, seconds, others)
     shift_sums(firsts, seconds, last)
-    prove sums(seconds, thirds) == sums(seconds, others) + shifted(seconds, last)
-    prove sums(sums(firsts, seconds), thirds)
-      == sums(sums(firsts, seconds), others) + shifted(sums(firsts, seconds), last)
   }
 }
 
@@ -122,17 +98,7 @@ pub proof fn add_to_half(
   sums_commute(sums(kept, half), added)
   reorder_seconds(added, sums(kept, half), whole)
   sums_commute(added, whole)
-  reorder_seconds(whole, added, reordered)
-  permutation_transitive(
-    sums(kept, grown),
-    sums(sums(kept, half), added),
-    sums(added, sums(kept, half)),
-  )
-  permutation_transitive(sums(kept, grown), sums(added, sums(kept, half)), sums(added, whole))
-  permutation_transitive(sums(kept, grown), sums(added, whole), sums(whole, added))
   permutation_transitive(sums(kept, grown), sums(whole, added), sums(whole, reordered))
-  sums_commute(grown, kept)
-  permutation_transitive(sums(grown, kept), sums(kept, grown), sums(whole, reordered))
 }
 
 // Weighting each plot's volume weights each sample's total.

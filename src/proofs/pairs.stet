@@ -22,11 +22,6 @@ proof fn pairs_in_lists(first: [Entry], second: [Entry], total: Int) {
     count_in_listed(first, total - other)
   }
 
-  sum_same(
-    listed(second),
-    other => listed(first).count_of(total - other),
-    other => count_at(first, total - other),
-  )
   sum_by_entries(second, other => count_at(first, total - other))
 }
 
@@ -46,10 +41,7 @@ proof fn pairs_outside_range(first: [Entry], second: [Entry], total: Int) {
     pairs_at(first, second, total) == 0
   }
 
-  if second.last() is some(last) {
-    pairs_outside_range(first, second[..second.size - 1], total)
-    count_outside_range(first, total - last.total)
-  }
+  if second.last() is some(last) { pairs_outside_range(first, second[..second.size - 1], total) }
 }
 
 proof fn pairs_are_sums(combined: [Entry], first: [Entry], second: [Entry]) {
@@ -62,9 +54,6 @@ proof fn pairs_are_sums(combined: [Entry], first: [Entry], second: [Entry]) {
   } by {
     count_in_listed(combined, total)
     pairs_in_lists(first, second, total)
-    count_outside_range(combined, total)
-    pairs_outside_range(first, second, total)
-    prove count_at(combined, total) == pairs_at(first, second, total)
   }
 }
 
@@ -111,11 +100,6 @@ proof fn pairs_by_digits(first: [Entry], low: [Entry], high: [Entry], second: [E
   if second.last() is some(last) {
     pairs_by_digits(first, low, high, second[..second.size - 1], total)
     count_by_digits(first, low, high, total - last.total)
-    multiply_both_sides(
-      count_at(first, total - last.total),
-      count_at(low, total - last.total) + digit_base * count_at(high, total - last.total),
-      last.count.value(),
-    )
   }
 }
 
@@ -127,27 +111,9 @@ spec fn is_on_grid(tally: [Entry], step: Int) -> Bool {
   every entry in tally { divides(step, entry.total) }
 }
 
-proof fn divides_in_turn(small: Int, large: Int, number: Int) {
-  require small >= 0, large >= 0, number >= 0, divides(small, large), divides(large, number)
-  claim divides(small, number)
-
-  if small > 0 and large > 0 { prove number == small * ((large / small) * (number / large)) }
-}
-
 proof fn finer_grid(tally: [Entry], step: Int, finer: Int) {
   require step >= 0, finer >= 0, is_on_grid(tally, step), divides(finer, step)
   claim is_on_grid(tally, finer)
-
-  prove every entry in tally { divides(finer, entry.total) } by {
-    divides_in_turn(finer, step, entry.total)
-  }
-}
-
-proof fn whole_steps(total: Int, lowest: Int, step: Int) {
-  require total >= 0, lowest >= 0, step >= 1, divides(step, total), divides(step, lowest)
-  claim (total - lowest) / step * step == total - lowest
-
-  prove total - lowest == (total / step - lowest / step) * step
 }
 
 spec fn are_terms(found: [Term], tally: [Entry], lowest: Int, step: Int) -> Bool {
@@ -174,14 +140,6 @@ spec fn slots_at(slots: [i128], end: Int, step: Int, offset: Int) -> Int {
     + if (end - 1) * step == offset { slots[end - 1] } else { 0 }
 }
 
-proof fn empty_slots(slots: [i128], end: Int, step: Int, offset: Int) {
-  require every count in slots { count == 0 }
-  decreases end
-  claim slots_at(slots, end, step, offset) == 0
-
-  if end > 0 { empty_slots(slots, end - 1, step, offset) }
-}
-
 proof fn add_to_slot(before: [i128], after: [i128], slot: Int, end: Int, step: Int, offset: Int) {
   require after.size == before.size, 0 <= slot < before.size, end <= before.size
   require every i in 0..before.size { i == slot or after[i] == before[i] }
@@ -191,17 +149,6 @@ proof fn add_to_slot(before: [i128], after: [i128], slot: Int, end: Int, step: I
       + if slot < end and slot * step == offset { after[slot] - before[slot] } else { 0 }
 
   if end > 0 { add_to_slot(before, after, slot, end - 1, step, offset) }
-}
-
-proof fn count_in_terms(found: [Term], tally: [Entry], lowest: Int, step: Int, total: Int) {
-  require are_terms(found, tally, lowest, step)
-  decreases tally.size
-  claim count_at(tally, total) == terms_at(found, step, total - lowest)
-
-  spec last = tally.size - 1
-  if last >= 0 {
-    count_in_terms(found[..last], tally[..last], lowest, step, total)
-  }
 }
 
 proof fn pairs_in_terms(
@@ -231,8 +178,5 @@ proof fn pairs_in_terms(
       step,
       total,
     )
-    count_in_terms(inner, second, second_lowest, step, total - first[last].total)
-    prove count_at(second, total - first[last].total)
-      == terms_at(inner, step, total - first_lowest - second_lowest - outer[last].slot * step)
   }
 }

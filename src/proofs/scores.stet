@@ -6,10 +6,3 @@ proof fn margin_is_exact(error: Int, center: Int, tolerance: Fraction) {
   claim (error * tolerance.denominator.value() <= tolerance.numerator.value() * center)
     == (error <= tolerance.numerator.value() * center / tolerance.denominator.value())
 }
-
-proof fn count_between(totals: [Int], low: Int, high: Int, center: Int, tolerance: Fraction) {
-  require low <= high,
-    every total in totals { is_within(total, center, tolerance) == (low <= total < high) }
-  claim totals.count(total => is_within(total, center, tolerance))
-    == totals.count(total => total < high) - totals.count(total => total < low)
-}

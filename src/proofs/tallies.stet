@@ -27,7 +27,6 @@ proof fn sum_by_entries(tally: [Entry], f: fn(Int) -> Int) {
     spec others = tally[..tally.size - 1]
     sum_by_entries(others, f)
     sum_of_repeated(last.total, last.count.value(), f)
-    prove listed(tally) == listed(others) + repeated(last.total, last.count.value())
   }
 }
 
@@ -47,7 +46,6 @@ proof fn count_in_listed(tally: [Entry], total: Int) {
     spec others = tally[..tally.size - 1]
     count_in_listed(others, total)
     count_in_repeated(last.total, last.count.value(), total)
-    prove listed(tally) == listed(others) + repeated(last.total, last.count.value())
   }
 }
 
@@ -85,13 +83,8 @@ proof fn merge_joins_lists(
     count_in_listed(merged, total)
     count_in_listed(base, total)
     count_in_listed(extra, total - shift)
-    count_outside_range(merged, total)
-    count_outside_range(base, total)
     count_outside_range(extra, total - shift)
-    permutation_count_of(listed(base), bases, total)
-    permutation_count_of(listed(extra), extras, total - shift)
     samples.count_in_shifted(extras, shift, total)
-    prove count_at(merged, total) == count_at(base, total) + count_at(extra, total - shift)
   }
 }
 
