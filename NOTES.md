@@ -18,3 +18,22 @@
 4. A plan that skips a forest type is refused.
 5. The chosen plan meets the requested accuracy.
 6. No plan that meets it is cheaper than the chosen one, and if any plan meets it, one is chosen.
+
+## Other rules that a user would notice
+- An estimate that's off by exactly the tolerance is within it, and a plan that reaches exactly the
+  confidence is accurate enough.
+- Of equally cheap plans, the one with more of its samples within tolerance is chosen, and then the
+  one that's listed first.
+- Choices use exact values. Printed shares are rounded down, and printed costs and standard errors
+  to the nearest hundredth.
+- `--tolerance` and `--confidence` are required, and need their % sign. Only the tolerance may be
+  over 100%.
+- Names of plots, types, plans and columns ignore case and surrounding space. No two plots may share
+  a name, even in different types, and no two plans.
+- The plots' columns may come in any order, and other columns are ignored. Empty rows are skipped.
+- Volumes and costs are 0 or more. A cost may have decimal places.
+- The plans' first column is `plan`. A type with no column, an empty cell or a 0 is skipped, so the
+  plan is refused. A column for a type that no plot has is a mistake in the file.
+- Estimates are counted as 63-bit multiples of one common fraction. If a plan's might not fit, the
+  run stops with exit code 2 and chooses nothing, since that plan could have been the cheapest.
+- Bands have a width of 1, 2 or 5 times a power of ten, and there are at most 20.
