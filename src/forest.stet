@@ -2,62 +2,69 @@
 import big { Nat }
 import unicode
 import ./fraction { Fraction, natural }
-import ./sheet { Sheet }
+import ./sheet { Row, Sheet }
 
 pub type Volume = Int where it >= 0
 
-pub data ForestType {
-  name: Text,
-  volumes: List<Volume>,  // One for each plot.
-  cost: Fraction,         // What it costs to walk to all of its plots.
-}
+// `cost` is what it costs to walk to the plot.
+pub data Plot { name: Text, type_name: Text, volume: Volume, cost: Fraction }
+
+pub data ForestType { name: Text, plots: List<Plot> }
+
+pub spec fn ForestType.volumes(self) -> [Int] { @plots.map(plot => Int(plot.volume)) }
 
 pub data Forest { types: List<ForestType> }
 
-// Reads CSV with the columns plot, type, volume and cost. Types keep the order they first appear
-// in.
-pub fn Forest.parse(text: Str) -> Forest {
-  plots = Sheet.parse(text)
-  plot_column = plots.column("plot")
-  type_column = plots.column("type")
-  volume_column = plots.column("volume")
-  cost_column = plots.column("cost")
+// Where each of a plot's cells is in its row.
+data Columns { plot: Int, type_name: Int, volume: Int, cost: Int }
 
-  // A plot that was entered twice could appear twice in a sample.
-  plots.check_names(plot_column, "plot")
+// Reads CSV with the columns plot, type, volume and cost.
+pub fn Forest.parse(text: Str) -> Forest { Forest.of(read_plots(Sheet.parse(text))) }
 
-  var types = Map<Text, ForestType>()
-  for row in plots.rows {
-    name = row.cells[type_column]
-    if name.is_empty() { fail row.mistake("the plot has no forest type") }
-
-    volume = row.whole_number(volume_column, "the volume")
-    cost_text = row.cells[cost_column]
-    cost = Fraction.parse(cost_text)
-      else fail row.mistake("the cost must be a number such as 12 or 7.5, but is \"{cost_text}\"")
-
-    edit forest_type = types.get_or_insert_by(unicode.name_key(name), () => ForestType {
-      name,
-      volumes: [],
-      cost: Fraction.whole(Nat.zero()),
-    })
-
-    forest_type.volumes.push(volume)
-    forest_type.cost = forest_type.cost.add(cost)
+fn read_plots(plots: Sheet) -> List<Plot> {
+  columns = Columns {
+    plot: plots.column("plot"),
+    type_name: plots.column("type"),
+    volume: plots.column("volume"),
+    cost: plots.column("cost"),
   }
 
-  // Counting is quicker with the small volumes first, since the tallies stay short for longer.
-  for _, edit forest_type in types { forest_type.volumes.sort() }
+  // A plot that was entered twice could appear twice in a sample.
+  plots.check_names(columns.plot, "plot")
+  plots.rows.map(row => read_plot(row, columns))
+}
 
-  Forest { types: types.values() }
+fn read_plot(row: Row, columns: Columns) -> Plot {
+  type_name = row.cells[columns.type_name]
+  if type_name.is_empty() { fail row.mistake("the plot has no forest type") }
+
+  volume = row.whole_number(columns.volume, "the volume")
+  cost_text = row.cells[columns.cost]
+  cost = Fraction.parse(cost_text)
+    else fail row.mistake("the cost must be a number such as 12 or 7.5, but is \"{cost_text}\"")
+
+  Plot { name: row.cells[columns.plot], type_name, volume, cost }
+}
+
+// Groups the plots by type. Types keep the order and the spelling that they first appear in.
+fn Forest.of(plots: [Plot]) -> Forest {
+  groups = plots.group_by(plot => unicode.name_key(plot.type_name)).values()
+
+  // Counting is quicker with the small volumes first, since the tallies stay short for longer.
+  Forest {
+    types: groups.map(group => ForestType {
+      name: group[0].type_name,
+      plots: group.sorted_by(plot => plot.volume),
+    }),
+  }
 }
 
 pub fn Forest.true_volume(self) -> Nat {
-  claim result.value() == @types.sum(forest_type => forest_type.volumes.sum())
+  claim result.value() == @types.sum(forest_type => forest_type.volumes().sum())
 
   var total = Nat.zero()
   for forest_type in @types {
-    for volume in forest_type.volumes { total = total.add(natural(volume)) }
+    for plot in forest_type.plots { total = total.add(natural(plot.volume)) }
   }
 
   total

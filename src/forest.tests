@@ -7,18 +7,24 @@ fn mistake_in(text: Str) -> Text {
 
 fn mistake_in_rows(rows: Str) -> Text { mistake_in("plot,type,volume,cost\n{rows}") }
 
+// A line for each type, with the name, volume and cost of each of its plots.
+fn shown(forest: Forest) -> List<Text> {
+  forest.types.map(group => {
+    plots = group.plots.map(plot => "{plot.name} {plot.volume} {plot.cost.exact_text()}")
+    "{group.name}: {plots.join(", ")}"
+  })
+}
+
 test "plots are grouped by type, however the type is capitalized" {
   forest = Forest.parse("plot,type,volume,cost\na,Pine,30,1.5\nb,oak,7,2\nc, pine ,10,0.25\n")
-  expect forest.types.map(group => "{group.name} {group.volumes} {group.cost.exact_text()}")
-    == ["Pine [10, 30] 1 3/4", "oak [7] 2"]
+  expect shown(forest) == ["Pine: c 10 1/4, a 30 1 1/2", "oak: b 7 2"]
   expect forest.true_volume() == natural(47)
 }
 
 test "a spreadsheet's file is read, with its columns in any order" {
   forest =
     Forest.parse("\u{feff}Cost,Note,Volume,Type,Plot\r\n2,\"wet, steep\",5,oak,1\r\n,,,,\r\n")
-  expect forest.types
-    == [ForestType { name: "oak", volumes: [5], cost: Fraction.whole(natural(2)) }]
+  expect shown(forest) == ["oak: 1 5 2"]
 }
 
 test "a plot can't be entered twice, even under another type" {

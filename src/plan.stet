@@ -54,11 +54,11 @@ pub fn Plan.refusal(self, forest: Forest) -> Refusal? {
 
   // A plan is refused just when it skips a forest type, or would have to take some plot twice.
   claim (result is none)
-    == every i, forest_type in forest.types { 1 <= @takes[i] <= forest_type.volumes.size }
+    == every i, forest_type in forest.types { 1 <= @takes[i] <= forest_type.plots.size }
 
   for i, forest_type in forest.types {
     wanted = @takes[i]
-    available = forest_type.volumes.size
+    available = forest_type.plots.size
     if wanted == 0 { return :skips(forest_type.name) }
     if wanted > available { return :too_few_plots(forest_type.name, wanted, available) }
   }

@@ -1,5 +1,5 @@
 // Tries each plan on the forest, and chooses among them.
-import ./forest { Forest }
+import ./forest { Forest, Plot }
 import ./fraction { Fraction, natural }
 import ./plan { Plan, Refusal }
 import ./samples
@@ -16,9 +16,8 @@ pub fn rehearse(forest: Forest, proposal: Plan, tolerance: Fraction) -> Rehearsa
   require proposal.takes.size == forest.types.size
 
   // A plan is refused just when it skips a forest type, or would have to take some plot twice.
-  claim (fails Refusal) == any i, forest_type in forest.types {
-    not (1 <= proposal.takes[i] <= forest_type.volumes.size)
-  }
+  claim (fails Refusal)
+    == any i, forest_type in forest.types { not (1 <= proposal.takes[i] <= forest_type.plots.size) }
 
   claim if succeeds {
     spec scale = result.spread.scale
@@ -62,13 +61,20 @@ fn average_cost(forest: Forest, proposal: Plan) -> Fraction {
   for i, forest_type in forest.types {
     share = Fraction {
       numerator: natural(proposal.takes[i]),
-      denominator: natural(forest_type.volumes.size),
+      denominator: natural(forest_type.plots.size),
     }
 
-    cost = cost.add(forest_type.cost.mul(share))
+    cost = cost.add(total_cost(forest_type.plots).mul(share))
   }
 
   cost
+}
+
+fn total_cost(plots: [Plot]) -> Fraction {
+  var total = Fraction.whole(natural(0))
+  for plot in plots { total = total.add(plot.cost) }
+
+  total
 }
 
 pub fn Candidate.is_accurate(self, confidence: Fraction) -> Bool {

@@ -13,7 +13,7 @@ import ./spread { Spread }
 const most_listed = 40
 
 pub fn opening(forest: Forest, tolerance: Percent, confidence: Percent) -> Text {
-  plots = forest.types.sum(forest_type => forest_type.volumes.size)
+  plots = forest.types.sum(forest_type => forest_type.plots.size)
   truth = forest.true_volume()
   margin = tolerance.share.mul(Fraction.whole(truth))
   lines([
@@ -25,7 +25,7 @@ pub fn opening(forest: Forest, tolerance: Percent, confidence: Percent) -> Text 
 pub fn plan_heading(forest: Forest, proposal: Plan) -> Text {
   takes = List.filled_by(
     forest.types.size,
-    i => "{forest.types[i].name} {proposal.takes[i]} of {forest.types[i].volumes.size}",
+    i => "{forest.types[i].name} {proposal.takes[i]} of {forest.types[i].plots.size}",
   )
   lines(["", "Plan {proposal.name}: {takes.join(", ")}"])
 }

@@ -105,19 +105,19 @@ pub spec fn estimates(types: [ForestType], takes: [Int], scale: Int, count: Int)
   if not (0 < count <= min(types.size, takes.size)) { return [0] }
   sums(
     estimates(types, takes, scale, count - 1),
-    type_estimates(types[count - 1].volumes, takes[count - 1], scale),
+    type_estimates(types[count - 1].volumes(), takes[count - 1], scale),
   )
 }
 
 // The plan skips no type, and at this scale no estimate has to be rounded.
 pub spec fn is_exact_plan(types: [ForestType], takes: [Int], scale: Int) -> Bool {
   takes.size == types.size and every i in 0..types.size {
-    1 <= takes[i] <= types[i].volumes.size and (types[i].volumes.size * scale) % takes[i] == 0
+    1 <= takes[i] <= types[i].plots.size and (types[i].plots.size * scale) % takes[i] == 0
   }
 }
 
 pub spec fn true_volume(types: [ForestType]) -> Int {
-  types.sum(forest_type => forest_type.volumes.sum())
+  types.sum(forest_type => forest_type.volumes().sum())
 }
 
 // A plan has samples, and their estimates average to the true volume exactly.
@@ -130,7 +130,7 @@ pub proof fn estimates_are_unbiased(types: [ForestType], takes: [Int], scale: In
 
   if count > 0 {
     spec others = estimates(types, takes, scale, count - 1)
-    spec volumes = types[count - 1].volumes
+    spec volumes = types[count - 1].volumes()
     spec last = type_estimates(volumes, takes[count - 1], scale)
     estimates_are_unbiased(types, takes, scale, count - 1)
     type_is_unbiased(volumes, takes[count - 1], scale)

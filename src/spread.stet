@@ -38,7 +38,7 @@ pub data Score { too_low: Nat, within: Nat, too_high: Nat }
 
 pub fn Spread.of(forest: Forest, takes: [Take]) -> Spread {
   require takes.size == forest.types.size
-  require every i, forest_type in forest.types { 1 <= takes[i] <= forest_type.volumes.size }
+  require every i, forest_type in forest.types { 1 <= takes[i] <= forest_type.plots.size }
 
   // Every possible sample is counted once, under its own estimate, and nothing is rounded.
   claim if succeeds {
@@ -65,7 +65,7 @@ pub fn Spread.of(forest: Forest, takes: [Take]) -> Spread {
     spec old_left = listed(left)
     spec old_right = listed(right)
     spec so_far = samples.estimates(forest.types, takes, scale, i)
-    spec added = samples.type_estimates(forest.types[i].volumes, takes[i], scale)
+    spec added = samples.type_estimates(forest.types[i].volumes(), takes[i], scale)
     if goes_left[i] {
       left = tally.combine(left, next)
       proof samples.add_to_half(old_right, old_left, so_far, listed(next), added, listed(left))
@@ -83,11 +83,11 @@ pub fn Spread.of(forest: Forest, takes: [Take]) -> Spread {
 // What one type adds to a sample's total, in each of the ways to take `wanted` of its plots.
 fn type_tally(forest_type: ForestType, wanted: Take, scale: Scale) -> Tally {
   require wanted >= 1
-  claim tally.tallies(result, samples.type_estimates(forest_type.volumes, wanted, scale))
+  claim tally.tallies(result, samples.type_estimates(forest_type.volumes(), wanted, scale))
 
-  weight = forest_type.volumes.size * scale / wanted
-  values: List<tally.Total> = forest_type.volumes.map(volume => volume * weight)
-  proof samples.weighted_totals(forest_type.volumes, values, weight, values.size, wanted)
+  weight = forest_type.plots.size * scale / wanted
+  values: List<tally.Total> = forest_type.plots.map(plot => plot.volume * weight)
+  proof samples.weighted_totals(forest_type.volumes(), values, weight, values.size, wanted)
   tally.of_samples(values, wanted)
 }
 
@@ -95,12 +95,12 @@ fn type_tally(forest_type: ForestType, wanted: Take, scale: Scale) -> Tally {
 fn common_scale(types: [ForestType], takes: [Take]) -> Scale {
   require takes.size == types.size, every wanted in takes { wanted >= 1 }
   claim if succeeds {
-    every i in 0..types.size { (types[i].volumes.size * result) % takes[i] == 0 }
+    every i in 0..types.size { (types[i].plots.size * result) % takes[i] == 0 }
   }
 
   var scale: Scale = 1
   for i, forest_type in types {
-    denominator = takes[i] / takes[i].gcd(forest_type.volumes.size)
+    denominator = takes[i] / takes[i].gcd(forest_type.plots.size)
     scale = scale.checked_mul(denominator / denominator.gcd(scale)) else fail TooLarge {}
   }
 
@@ -112,8 +112,8 @@ fn common_scale(types: [ForestType], takes: [Take]) -> Scale {
 fn totals_fit(types: [ForestType], scale: Scale) -> Bool {
   var highest = Nat.zero()
   for forest_type in types {
-    largest = natural(forest_type.volumes.max() else 0).add(natural(1))
-    highest = highest.add(largest.mul(natural(forest_type.volumes.size)))
+    largest = natural(forest_type.plots.max_by(plot => plot.volume)?.volume else 0).add(natural(1))
+    highest = highest.add(largest.mul(natural(forest_type.plots.size)))
   }
 
   highest.mul(natural(scale)).compare(natural(Int.max_value())) <= 0

@@ -13,8 +13,12 @@ fn forest_with(volumes: [List<Int>]) -> Forest {
   Forest {
     types: volumes.map(group => ForestType {
       name: "",
-      volumes: group.map(volume => forest.Volume(volume)),
-      cost: Fraction.whole(Nat.zero()),
+      plots: group.map(volume => forest.Plot {
+        name: "",
+        type_name: "",
+        volume,
+        cost: Fraction.whole(Nat.zero()),
+      }),
     }),
   }
 }
