@@ -10,8 +10,8 @@ fn mistake_in_rows(rows: Str) -> Text { mistake_in("plot,type,volume,cost\n{rows
 // A line for each type, with the name, volume and cost of each of its plots.
 fn shown(forest: Forest) -> List<Text> {
   forest.types.map(group => {
-    plots = group.plots.map(plot => "{plot.name} {plot.volume} {plot.cost.exact_text()}")
-    "{group.name}: {plots.join(", ")}"
+    plots = group.plots.map(plot => "{plot.name.typed} {plot.volume} {plot.cost.exact_text()}")
+    "{group.name.typed}: {plots.join(", ")}"
   })
 }
 
@@ -50,4 +50,70 @@ test "a mistake in a row is explained" {
   volume = each("", "1.5", "-1", "many")
   expect mistake_in_rows("a,oak,{volume},1")
     == "2: the volume must be a whole number, 0 or more, but is \"{volume}\""
+}
+
+// A row of a generated file. There are few names, so plots often share a type, and sometimes a
+// name.
+data Entered { plot: PlotNumber, stand: TypeNumber, volume: u8, cents: u16, spelling: Spelling }
+type PlotNumber = Int where 0 <= it < 30
+type TypeNumber = Int where 0 <= it < 3
+type Spelling = plain | capitals | padded | quoted | split_accent
+type Rows = List<Entered> where 1 <= it.size <= 8
+
+fn spelled(number: Int, spelling: Spelling) -> Text {
+  match spelling {
+    :plain => "\u{e9}{number}"
+    :capitals => "\u{c9}{number}"
+    :padded => "\u{a0} \u{e9}{number}\t"
+    :quoted => "\"\u{e9}{number}\""
+    :split_accent => "e\u{301}{number}"
+  }
+}
+
+// `turn` moves the columns around.
+fn file_of(rows: [Entered], turn: u8) -> Text {
+  var lines: List<List<Text>> = [["plot", "type", "note", "volume", "cost"]]
+  for row in rows {
+    lines.push([
+      spelled(row.plot, row.spelling),
+      spelled(row.stand, row.spelling),
+      "7",
+      "{row.volume}",
+      "{row.cents / 100}.{(row.cents % 100).zero_pad(2)}",
+    ])
+  }
+
+  first = Int(turn) % 5
+  lines.map(cells => (cells[first..] + cells[..first]).join(",")).join("\n")
+}
+
+test "each row counts once under its own type, unless a plot is repeated" (rows: Rows, turn: u8) {
+  for at, row in rows {
+    if rows[..at].find_where(earlier => earlier.plot == row.plot) is some(first) {
+      mistake = mistake_in(file_of(rows, turn))
+      expect mistake.starts_with("{at + 2}: plot ")
+      expect mistake.ends_with(" is already on line {first + 2}")
+      return
+    }
+  }
+
+  var stands = List<Int>()
+  for row in rows { stands.push_unique(row.stand) }
+
+  forest = Forest.parse(file_of(rows, turn))
+  expect forest.types.size == stands.size
+  for i, stand in stands {
+    found = forest.types[i].plots.map(
+      plot => "{plot.name.key} {plot.volume} {plot.cost.numerator}/{plot.cost.denominator}"
+    )
+    expected = rows
+      .filter(row => row.stand == stand)
+      .map(row => "{Name.of(spelled(row.plot, :plain)).key} {row.volume} {row.cents}/100")
+    expect forest.types[i].name.key == Name.of(spelled(stand, :plain)).key
+    expect found.sorted() == expected.sorted()
+  }
+}
+
+test "plots that differ only in their names both count" {
+  expect shown(Forest.parse("plot,type,volume,cost\na,oak,5,1\nb,oak,5,1")) == ["oak: a 5 1, b 5 1"]
 }

@@ -14,8 +14,18 @@ pub fn Fraction.whole(take number: Nat) -> Fraction {
   Fraction { numerator: number, denominator: natural(1) }
 }
 
+// The numerator is the text's digits, and each one after the point makes it worth a tenth as much.
+pub spec fn Fraction.is_written_as(self, text: [u8]) -> Bool {
+  point = text.find_where(byte => byte == '.') else text.size
+  decimals = text[min(point + 1, text.size)..]
+  @numerator.value() == value_of_digits(text[..point] + decimals, 10)
+    and @denominator.value() == big.power(10, decimals.size)
+}
+
 // Reads a number such as 12 or 0.75.
 pub fn Fraction.parse(text: Str) -> Fraction? {
+  claim if result is some(number) { number.is_written_as(text) }
+
   (whole_digits, after_point) = text.cut('.')
   decimals = after_point else ""
   Fraction {

@@ -19,17 +19,17 @@ pub fn parse_all(text: Str, forest: Forest) -> List<Plan> {
     fail plans.header.mistake("the first column must be called \"plan\"")
   }
 
-  plans.check_names(0, "plan")
+  names = plans.names(0, "plan")
   columns = type_columns(plans.header, forest)
-  plans.rows.map(row => Plan {
-    name: row.cells[0],
-    takes: columns.map(column => take_in(row, column)),
+  List.filled_by(names.size, i => Plan {
+    name: names[i].typed,
+    takes: columns.map(column => take_in(plans.rows[i], column)),
   })
 }
 
 // The column of each of the forest's types, if it has one.
 fn type_columns(header: sheet.Row, forest: Forest) -> List<Int?> {
-  keys = forest.types.map(forest_type => unicode.name_key(forest_type.name))
+  keys = forest.types.map(forest_type => forest_type.name.key)
   var columns = List<Int?>.filled(keys.size, none)
   for column in 1..header.cells.size {
     name = header.cells[column]
@@ -59,8 +59,10 @@ pub fn Plan.refusal(self, forest: Forest) -> Refusal? {
   for i, forest_type in forest.types {
     wanted = @takes[i]
     available = forest_type.plots.size
-    if wanted == 0 { return :skips(forest_type.name) }
-    if wanted > available { return :too_few_plots(forest_type.name, wanted, available) }
+    if wanted == 0 { return :skips(forest_type.name.typed) }
+    if wanted > available {
+      return :too_few_plots(forest_type.name.typed, wanted, available)
+    }
   }
 
   none

@@ -25,7 +25,7 @@ pub fn opening(forest: Forest, tolerance: Percent, confidence: Percent) -> Text 
 pub fn plan_heading(forest: Forest, proposal: Plan) -> Text {
   takes = List.filled_by(
     forest.types.size,
-    i => "{forest.types[i].name} {proposal.takes[i]} of {forest.types[i].plots.size}",
+    i => "{forest.types[i].name.typed} {proposal.takes[i]} of {forest.types[i].plots.size}",
   )
   lines(["", "Plan {proposal.name}: {takes.join(", ")}"])
 }

@@ -4,10 +4,24 @@ import unicode
 
 pub data Row { line: Int, cells: List<Text> }
 
+pub spec fn Row.cell(self, column: Int) -> [u8] {
+  if 0 <= column < @cells.size { @cells[column].bytes } else { [] }
+}
+
 // Every row has as many cells as the header, and no cell has space around it.
 pub data Sheet { header: Row, rows: List<Row> }
 
 pub data Mistake { line: Int, message: Text }
+
+// Two names are the same if they have the same key, which ignores case.
+pub type Name { pub readonly typed: Text, pub readonly key: Text }
+  claim @key == unicode.name_key(@typed)
+
+pub fn Name.of(typed: Str) -> Name {
+  claim result.typed == typed
+
+  Name { typed, key: unicode.name_key(typed) }
+}
 
 pub fn Sheet.parse(text: Str) -> Sheet {
   var rows = filled_rows(text) catch e {
@@ -41,6 +55,11 @@ pub fn Row.mistake(self, take message: Text) -> Mistake { Mistake { line: @line,
 
 // The position of the one column with this name.
 pub fn Sheet.column(self, name: Str) -> Int {
+  claim if succeeds {
+    0 <= result < @header.cells.size
+      and unicode.name_key(@header.cells[result]) == unicode.name_key(name)
+  }
+
   keys = @header.cells.map(cell => unicode.name_key(cell))
   key = unicode.name_key(name)
   if keys.count(other => other == key) > 1 {
@@ -50,28 +69,38 @@ pub fn Sheet.column(self, name: Str) -> Int {
   keys.find(key) else fail @header.mistake("there's no column called \"{name}\"")
 }
 
-// Fails unless each row has a name of its own in this column. `kind` says what the rows are.
-pub fn Sheet.check_names(self, column: Int, kind: Str) {
+// Each row's name, from this column. Fails unless each has its own. `kind` says what the rows are.
+pub fn Sheet.names(self, column: Int, kind: Str) -> List<Name> {
+  claim if succeeds {
+    result.size == @rows.size
+      and (every i, row in @rows { result[i].typed == row.cell(column) })
+      and result.all_distinct(name => name.key)
+  }
+
   if @rows.is_empty() {
     fail @header.mistake("there are no {kind}s below the header")
   }
 
-  var lines = Map<Text, Int>()
+  var names = List<Name>(), lines = Map<Text, Int>()
   for row in @rows {
-    name = row.cells[column]
-    if name.is_empty() { fail row.mistake("the {kind} has no name") }
+    invariant every name in names { lines.has(name.key) }
 
-    key = unicode.name_key(name)
-    if lines.get(key) is some(line) {
-      fail row.mistake("{kind} \"{name}\" is already on line {line}")
+    name = Name.of(row.cells[column])
+    if name.typed.is_empty() { fail row.mistake("the {kind} has no name") }
+
+    if lines.get(name.key) is some(line) {
+      fail row.mistake("{kind} \"{name.typed}\" is already on line {line}")
     }
 
-    lines[key] = row.line
+    lines[name.key] = row.line
+    names.push(name)
   }
+
+  names
 }
 
 pub fn Row.whole_number(self, column: Int, what: Str) -> Int {
-  claim if succeeds { result >= 0 }
+  claim if succeeds { result >= 0 and @cell(column).parse_digits(10) == result }
 
   cell = @cells[column]
   if cell.is_empty() or not cell.bytes.all(byte => byte.is_digit()) {

@@ -10,17 +10,12 @@ fn in_parts(number: Int) -> Text {
 }
 
 fn forest_with(volumes: [List<Int>]) -> Forest {
-  Forest {
-    types: volumes.map(group => ForestType {
-      name: "",
-      plots: group.map(volume => forest.Plot {
-        name: "",
-        type_name: "",
-        volume,
-        cost: Fraction.whole(Nat.zero()),
-      }),
-    }),
+  var text = "plot,type,volume,cost\n"
+  for i, group in volumes {
+    for j, volume in group { text.add("p{i}-{j},t{i},{volume},0\n") }
   }
+
+  Forest.parse(text)
 }
 
 fn shown(frequencies: [Frequency]) -> List<(Text, Text)> {
