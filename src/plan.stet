@@ -1,7 +1,6 @@
 // The plans that the team proposes, and which of them can be used.
-import unicode
 import ./forest { Forest }
-import ./sheet { Sheet }
+import ./sheet { Name, Row, Sheet }
 
 pub type Take = Int where it >= 0
 
@@ -12,38 +11,100 @@ pub type Refusal =
   | skips(type_name: Text)
   | too_few_plots(type_name: Text, wanted: Int, available: Int)
 
+// The plan has the row's name. It takes from each type what's written under that type's name, and
+// nothing from a type that has no column.
+pub spec fn Plan.is_read_from(self, row: Row, headings: [Name], forest: Forest) -> Bool {
+  @name == row.cell(0)
+    and @takes.size == forest.types.size
+    and every i in 0..@takes.size { is_take(@takes[i], row, headings, forest.types[i].name) }
+}
+
+spec fn is_take(wanted: Int, row: Row, headings: [Name], type_name: Name) -> Bool {
+  (wanted == 0 or any column in 1..headings.size { headings[column].key == type_name.key })
+    and every column in 1..headings.size {
+      if headings[column].key == type_name.key {
+        wanted == (row.cell(column).parse_digits(10) else 0)
+      }
+    }
+}
+
 // Reads CSV whose first column names the plans, and whose others are named after forest types.
 pub fn parse_all(text: Str, forest: Forest) -> List<Plan> {
+  // Each row gives one plan, in the same order.
+  claim if succeeds and Sheet.parse(text) returns file and file.headings() returns names {
+    result.size == file.rows.size
+      and every i, row in file.rows { result[i].is_read_from(row, names, forest) }
+  }
+
   plans = Sheet.parse(text)
-  if unicode.name_key(plans.header.cells[0]) != "plan" {
+  headings = plans.headings()
+  if headings[0].key != "plan" {
     fail plans.header.mistake("the first column must be called \"plan\"")
   }
 
-  names = plans.names(0, "plan")
-  columns = type_columns(plans.header, forest)
-  List.filled_by(names.size, i => Plan {
-    name: names[i].typed,
-    takes: columns.map(column => take_in(plans.rows[i], column)),
-  })
+  plan_names = plans.names(0, "plan")
+  columns = type_columns(plans.header, headings, forest)
+  var found = List<Plan>()
+  for at, row in plans.rows {
+    invariant found.size == at
+      and every i in 0..at { found[i].is_read_from(plans.rows[i], headings, forest) }
+
+    takes = takes_in(row, columns)
+    prove every i in 0..takes.size { is_take(takes[i], row, headings, forest.types[i].name) } by {
+      cases columns[i] is none
+    }
+
+    found.push(Plan { name: plan_names[at].typed, takes })
+  }
+
+  found
+}
+
+// Of the headings before `end`, each type's is at its column, and nowhere else.
+spec fn are_columns(columns: [Int?], headings: [Name], forest: Forest, end: Int) -> Bool {
+  columns.size == forest.types.size and end <= headings.size and every i in 0..columns.size {
+    (if columns[i] is some(found) { 1 <= found < end } else { true }) and every column in 1..end {
+      (columns[i] == some(column)) == (headings[column].key == forest.types[i].name.key)
+    }
+  }
 }
 
 // The column of each of the forest's types, if it has one.
-fn type_columns(header: sheet.Row, forest: Forest) -> List<Int?> {
-  keys = forest.types.map(forest_type => forest_type.name.key)
-  var columns = List<Int?>.filled(keys.size, none)
-  for column in 1..header.cells.size {
-    name = header.cells[column]
-    at = keys.find(unicode.name_key(name))
-      else fail header.mistake("no plot has the forest type \"{name}\"")
-    if columns[at] is not none { fail header.mistake("two columns are called \"{name}\"") }
+fn type_columns(header: Row, headings: [Name], forest: Forest) -> List<Int?> {
+  claim if succeeds { are_columns(result, headings, forest, headings.size) }
+
+  var columns = List<Int?>.filled(forest.types.size, none)
+  for column in 1..headings.size {
+    invariant are_columns(columns, headings, forest, min(column, headings.size))
+
+    name = headings[column]
+    at = forest.types.find_where(forest_type => forest_type.name.key == name.key)
+      else fail header.mistake("no plot has the forest type \"{name.typed}\"")
+    if columns[at] is not none {
+      fail header.mistake("two columns are called \"{name.typed}\"")
+    }
+
     columns[at] = column
   }
 
   columns
 }
 
+fn takes_in(row: Row, columns: [Int?]) -> List<Take> {
+  claim if succeeds {
+    result.size == columns.size and every i in 0..columns.size {
+      result[i] == if columns[i] is some(at) { row.cell(at).parse_digits(10) else 0 } else { 0 }
+    }
+  }
+
+  var takes = List<Take>()
+  for column in columns { takes.push(take_in(row, column)) }
+
+  takes
+}
+
 // A type with no column, or with an empty cell, is skipped.
-fn take_in(row: sheet.Row, column: Int?) -> Take {
+fn take_in(row: Row, column: Int?) -> Take {
   at = column else return 0
   if row.cells[at].is_empty() { 0 } else { row.whole_number(at, "a number of plots") }
 }

@@ -34,3 +34,32 @@ test "a mistake is explained" {
   expect mistake_in("plan,oak\nA,-1")
     == `2: a number of plots must be a whole number, 0 or more, but is "-1"`
 }
+
+type Species = pine | oak | elm
+data Column { species: Species, cells: [u8?; 2] }
+type Columns = List<Column> where it.size <= 3
+
+test "each plan takes what's written under each type's name" (columns: Columns) {
+  forest = Forest.parse("plot,type,volume,cost\na,pine,1,1\nb,oak,2,1\nc,elm,3,1")
+  var lines: List<Text> = ["plan", "A", "B"]
+  for column in columns {
+    lines[0].add(",{column.species.name.upper_ascii()}")
+    for i, cell in column.cells {
+      lines[i + 1].add(if cell is some(n) { ",{n}" } else { "," })
+    }
+  }
+
+  text = lines.join("\n")
+  if Set.of(columns.map(column => column.species)).size < columns.size {
+    expect parse_all(text, forest) fails sheet.Mistake { line: 1, .. }
+    return
+  }
+
+  expect parse_all(text, forest) == List.filled_by(2, i => Plan {
+    name: ["A", "B"][i],
+    takes: Species.all.map(species => {
+      column = columns.first_where(other => other.species == species) else return Take(0)
+      Take(column.cells[i] else 0)
+    }),
+  })
+}

@@ -53,6 +53,13 @@ fn filled_rows(text: Str) -> List<Row> {
 
 pub fn Row.mistake(self, take message: Text) -> Mistake { Mistake { line: @line, message } }
 
+// The name of each column.
+pub fn Sheet.headings(self) -> List<Name> {
+  claim result.map(name => name.typed) == @header.cells
+
+  @header.cells.map(cell => Name.of(cell))
+}
+
 // The position of the one column with this name.
 pub fn Sheet.column(self, name: Str) -> Int {
   claim if succeeds {
