@@ -1,4 +1,6 @@
 // Exact fractions that are 0 or more, and the ways that the program reads and prints them.
+part proofs/ratios
+
 import big { Nat }
 
 pub data Fraction { numerator: Nat, denominator: Nat } where not denominator.is_zero()
@@ -42,6 +44,18 @@ pub proof fn order_is_transitive(a: Fraction, b: Fraction, c: Fraction) {
   claim if a.is_at_most(b) and b.is_at_most(c) { a.is_at_most(c) }
 }
 
+// The fraction's value is `top` over `bottom`, though it may be in other terms.
+pub spec fn Fraction.is_ratio(self, top: Int, bottom: Int) -> Bool {
+  bottom > 0 and @numerator.value() * bottom == top * @denominator.value()
+}
+
+pub spec fn Fraction.is_sum_of(self, a: Fraction, b: Fraction) -> Bool {
+  @is_ratio(
+    a.numerator.value() * b.denominator.value() + b.numerator.value() * a.denominator.value(),
+    a.denominator.value() * b.denominator.value(),
+  )
+}
+
 pub fn Fraction.is_less_than(self, other: Fraction) -> Bool {
   claim result == not other.is_at_most(self)
 
@@ -49,6 +63,8 @@ pub fn Fraction.is_less_than(self, other: Fraction) -> Bool {
 }
 
 pub fn Fraction.add(self, other: Fraction) -> Fraction {
+  claim result.is_sum_of(self, other)
+
   Fraction {
     numerator: @numerator.mul(other.denominator).add(other.numerator.mul(@denominator)),
     denominator: @denominator.mul(other.denominator),
@@ -62,17 +78,28 @@ pub fn Fraction.mul(self, other: Fraction) -> Fraction {
   }
 }
 
-pub fn Fraction.floor(self) -> Nat { quotient(@numerator, @denominator) }
-
-fn Fraction.reduced(self) -> Fraction {
-  common = @numerator.gcd(@denominator)
-  Fraction { numerator: quotient(@numerator, common), denominator: quotient(@denominator, common) }
+pub fn Fraction.floor(self) -> Nat {
+  (@numerator.div_rem(@denominator) else panic("a denominator isn't 0")).quotient
 }
 
-fn quotient(dividend: Nat, divisor: Nat) -> Nat {
-  require not divisor.is_zero()
+fn Fraction.reduced(self) -> Fraction {
+  claim result.is_ratio(@numerator.value(), @denominator.value())
 
-  (dividend.div_rem(divisor) else panic("the divisor isn't 0")).quotient
+  common = @numerator.gcd(@denominator)
+  Fraction {
+    numerator: exact_quotient(@numerator, common),
+    denominator: exact_quotient(@denominator, common),
+  }
+}
+
+// The library's gcd isn't proved, so this checks that dividing by it loses nothing.
+fn exact_quotient(dividend: Nat, divisor: Nat) -> Nat {
+  claim result.value() * divisor.value() == dividend.value()
+
+  parts = dividend.div_rem(divisor) else panic("the divisor isn't 0")
+  if not parts.remainder.is_zero() { panic("a common divisor leaves no remainder") }
+
+  parts.quotient
 }
 
 // The exact value, as in "412" or "412 1/3".

@@ -1,9 +1,10 @@
 // Tries each plan on the forest, and chooses among them.
-import ./forest { Forest, Plot }
-import ./fraction { Fraction, natural }
+import ./forest { Forest }
+import ./fraction { Fraction }
 import ./plan { Plan, Refusal }
 import ./samples
 import ./spread { Score, Spread, is_within }
+import ./walking
 
 // What the choice knows of a plan. `hit_rate` is the share of its samples that are within
 // tolerance.
@@ -29,6 +30,10 @@ pub fn rehearse(forest: Forest, proposal: Plan, tolerance: Fraction) -> Rehearsa
         == all.count(estimate => is_within(estimate, truth, tolerance))
   }
 
+  claim if succeeds {
+    samples.is_average_cost(result.candidate.cost, forest.types, proposal.takes)
+  }
+
   // The mean that's reported is the true volume exactly.
   claim if succeeds {
     if result.spread.mean() returns mean {
@@ -48,33 +53,11 @@ pub fn rehearse(forest: Forest, proposal: Plan, tolerance: Fraction) -> Rehearsa
 
   candidate = Candidate {
     name: proposal.name,
-    cost: average_cost(forest, proposal),
+    cost: walking.average_cost(forest, proposal.takes),
     hit_rate: Fraction { numerator: score.within, denominator: estimates.sample_count() },
   }
 
   Rehearsal { candidate, spread: estimates, score }
-}
-
-// If a plan takes n of a type's N plots, then each of them is in n/N of the samples.
-fn average_cost(forest: Forest, proposal: Plan) -> Fraction {
-  var cost = Fraction.whole(natural(0))
-  for i, forest_type in forest.types {
-    share = Fraction {
-      numerator: natural(proposal.takes[i]),
-      denominator: natural(forest_type.plots.size),
-    }
-
-    cost = cost.add(total_cost(forest_type.plots).mul(share))
-  }
-
-  cost
-}
-
-fn total_cost(plots: [Plot]) -> Fraction {
-  var total = Fraction.whole(natural(0))
-  for plot in plots { total = total.add(plot.cost) }
-
-  total
 }
 
 pub fn Candidate.is_accurate(self, confidence: Fraction) -> Bool {

@@ -1,3 +1,4 @@
+import ./fraction { natural }
 import ./trials { Stands }
 
 fn over(numerator: Int, denominator: Int) -> Fraction {
@@ -31,7 +32,7 @@ test "a plan's cost and hit rate match a list of every sample" (stands: Stands) 
   found = rehearse(trials.forest_of(stands), proposal, over(1, 10)).candidate
 
   costs = trials.costs(stands)
-  expect found.cost.exact_text() == over(costs.sum(), costs.size).exact_text()
+  expect found.cost.exact_text() == over(costs.sum(), 4 * costs.size).exact_text()
 
   truth = trials.true_volume(stands) * trials.parts
   hits = trials.estimates(stands).count(estimate => 10 * (estimate - truth).abs() <= truth)

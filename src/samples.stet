@@ -1,8 +1,10 @@
 // What the claims mean by "all of a plan's samples". These definitions list the samples one by one.
 // They're only for proofs, and are never built.
-part proofs/averages, proofs/lists
+part proofs/averages, proofs/lists, proofs/units
 
-import ./forest { ForestType }
+import big
+import ./forest { ForestType, Plot }
+import ./fraction { Fraction }
 
 // Every way to take `size` of the plots numbered 0 to `count` - 1. The last plot is left out, or
 // else it's added to a sample of the others.
@@ -109,6 +111,11 @@ pub spec fn estimates(types: [ForestType], takes: [Int], scale: Int, count: Int)
   )
 }
 
+// The plan skips no type, and wants no more plots than a type has.
+pub spec fn is_usable(types: [ForestType], takes: [Int]) -> Bool {
+  takes.size == types.size and every i in 0..types.size { 1 <= takes[i] <= types[i].plots.size }
+}
+
 // The plan skips no type, and at this scale no estimate has to be rounded.
 pub spec fn is_exact_plan(types: [ForestType], takes: [Int], scale: Int) -> Bool {
   takes.size == types.size and every i in 0..types.size {
@@ -136,4 +143,33 @@ pub proof fn estimates_are_unbiased(types: [ForestType], takes: [Int], scale: In
     type_is_unbiased(volumes, takes[count - 1], scale)
     sum_of_sums(others, last)
   }
+}
+
+// What it costs to walk to each plot, times `unit`.
+pub spec fn plot_costs(plots: [Plot], unit: Int) -> [Int] {
+  plots.map(plot => plot.cost.numerator.value() * unit / max(plot.cost.denominator.value(), 1))
+}
+
+// What each of a plan's samples costs in the first `count` types together, times `unit`.
+pub spec fn costs(types: [ForestType], takes: [Int], unit: Int, count: Int) -> [Int] {
+  decreases count
+
+  if not (0 < count <= min(types.size, takes.size)) { return [0] }
+  plots = types[count - 1].plots
+  sums(
+    costs(types, takes, unit, count - 1),
+    totals(plot_costs(plots, unit), plots.size, takes[count - 1]),
+  )
+}
+
+// No plot's cost has to be rounded once it's multiplied by `unit`.
+pub spec fn is_cost_unit(plots: [Plot], unit: Int) -> Bool {
+  unit >= 1 and every plot in plots { unit % max(plot.cost.denominator.value(), 1) == 0 }
+}
+
+// This is the mean of the walking costs of all the plan's samples, with nothing rounded.
+pub spec fn is_average_cost(cost: Fraction, types: [ForestType], takes: [Int]) -> Bool {
+  unit = cost_unit(forest.all_plots(types))
+  all = costs(types, takes, unit, types.size)
+  is_cost_unit(forest.all_plots(types), unit) and cost.is_ratio(all.sum(), all.size * unit)
 }

@@ -4,7 +4,7 @@ import ./listing
 import ./plan { Take }
 
 pub type Volume = Int where 0 <= it <= 40
-pub type Cost = Int where 0 <= it <= 5
+pub type Cost = Int where 0 <= it <= 5  // In quarters.
 pub data Plot { volume: Volume, cost: Cost }
 pub type Plots = List<Plot> where 1 <= it.size <= 5
 
@@ -17,10 +17,15 @@ pub const parts = 60
 
 pub fn Stand.wanted(self) -> Take { 1 + Int(@choice) % @plots.size }
 
+// Each Cost as it's typed, with different numbers of decimal places.
+const cost_texts: List<Text> = ["0", "0.25", ".5", "0.750", "1", "1.25"]
+
 pub fn plots_file(stands: [Stand]) -> Text {
   var text = "plot,type,volume,cost\n"
   for i, stand in stands {
-    for j, plot in stand.plots { text.add("p{i}-{j},t{i},{plot.volume},{plot.cost}\n") }
+    for j, plot in stand.plots {
+      text.add("p{i}-{j},t{i},{plot.volume},{cost_texts[plot.cost]}\n")
+    }
   }
 
   text
@@ -46,7 +51,7 @@ pub fn estimates(stands: [Stand]) -> List<Int> {
   so_far
 }
 
-// Each sample's walking cost.
+// Each sample's walking cost, in quarters.
 pub fn costs(stands: [Stand]) -> List<Int> {
   var so_far: List<Int> = [0]
   for stand in stands {

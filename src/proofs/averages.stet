@@ -52,6 +52,18 @@ proof fn sum_of_totals(values: [Int], count: Int, size: Int) {
   }
 }
 
+// On average, a sample has its share of the sum of the values.
+pub proof fn mean_of_totals(values: [Int], size: Int) {
+  require 1 <= size <= values.size
+  claim totals(values, values.size, size).size > 0
+  claim totals(values, values.size, size).sum() * values.size
+    == totals(values, values.size, size).size * size * values.sum()
+
+  number_of_totals(values, values.size, size)
+  sum_of_totals(values, values.size, size)
+  share_with_a_plot(values.size, size)
+}
+
 proof fn type_is_unbiased(volumes: [Int], wanted: Int, scale: Int) {
   require 1 <= wanted <= volumes.size, (volumes.size * scale) % wanted == 0
   claim type_estimates(volumes, wanted, scale).size > 0

@@ -1,0 +1,48 @@
+// What a plan costs to walk.
+part proofs/costs
+
+import big
+import ./forest { Forest, Plot, all_plots }
+import ./fraction { Fraction, natural }
+import ./plan { Take }
+import ./samples { is_cost_unit, plot_costs }
+
+pub fn average_cost(forest: Forest, takes: [Take]) -> Fraction {
+  proved require samples.is_usable(forest.types, takes)
+  claim samples.is_average_cost(result, forest.types, takes)
+
+  spec unit = samples.cost_unit(all_plots(forest.types))
+  proof samples.costs_are_whole(all_plots(forest.types))
+  var cost = Fraction.whole(natural(0))
+  for i, forest_type in forest.types {
+    invariant is_mean(cost, samples.costs(forest.types, takes, unit, i), unit)
+
+    plots = forest_type.plots
+    var total = Fraction.whole(natural(0))
+    prove is_cost_unit(plots, unit)
+    for at, plot in plots {
+      invariant total.is_ratio(plot_costs(plots[..at], unit).sum(), unit)
+
+      spec earlier = total
+      total = total.add(plot.cost)
+      proof add_plot(total, earlier, plots, at, unit)
+    }
+
+    // If a plan takes n of a type's N plots, then each of them is in n/N of the samples.
+    added = total.mul(Fraction { numerator: natural(takes[i]), denominator: natural(plots.size) })
+    proof share_is_mean(added, total, plot_costs(plots, unit), takes[i], unit)
+
+    spec before = cost
+    cost = cost.add(added)
+    proof add_means(
+      cost,
+      before,
+      added,
+      samples.costs(forest.types, takes, unit, i),
+      samples.totals(plot_costs(plots, unit), plots.size, takes[i]),
+      unit,
+    )
+  }
+
+  cost
+}
