@@ -3,12 +3,19 @@ import ./forest { Forest }
 import ./fraction { Fraction }
 import ./plan { Plan, Refusal }
 import ./samples
-import ./spread { Score, Spread, is_within }
+import ./spread { Score, Spread }
 import ./walking
 
 // What the choice knows of a plan. `hit_rate` is the share of its samples that are within
 // tolerance.
 pub data Candidate { name: Text, cost: Fraction, hit_rate: Fraction }
+
+// The candidate has the plan's name, and the cost and the hit rate of the plan's own samples.
+pub spec fn Candidate.describes(self, proposal: Plan, forest: Forest, tolerance: Fraction) -> Bool {
+  @name == proposal.name
+    and samples.is_average_cost(@cost, forest.types, proposal.takes)
+    and samples.is_hit_rate(@hit_rate, forest.types, proposal.takes, tolerance)
+}
 
 pub data Rehearsal { candidate: Candidate, spread: Spread, score: Score }
 
@@ -20,19 +27,7 @@ pub fn rehearse(forest: Forest, proposal: Plan, tolerance: Fraction) -> Rehearsa
   claim (fails Refusal)
     == any i, forest_type in forest.types { not (1 <= proposal.takes[i] <= forest_type.plots.size) }
 
-  claim if succeeds {
-    spec scale = result.spread.scale
-    spec truth = samples.true_volume(forest.types) * scale
-    spec all = samples.estimates(forest.types, proposal.takes, scale, forest.types.size)
-    samples.is_exact_plan(forest.types, proposal.takes, scale)
-      and result.candidate.hit_rate.denominator.value() == all.size
-      and result.candidate.hit_rate.numerator.value()
-        == all.count(estimate => is_within(estimate, truth, tolerance))
-  }
-
-  claim if succeeds {
-    samples.is_average_cost(result.candidate.cost, forest.types, proposal.takes)
-  }
+  claim if succeeds { result.candidate.describes(proposal, forest, tolerance) }
 
   // The mean that's reported is the true volume exactly.
   claim if succeeds {
@@ -57,6 +52,9 @@ pub fn rehearse(forest: Forest, proposal: Plan, tolerance: Fraction) -> Rehearsa
     hit_rate: Fraction { numerator: score.within, denominator: estimates.sample_count() },
   }
 
+  proof samples.any_scale_gives_the_hit_rate(
+    candidate.hit_rate, forest.types, proposal.takes, tolerance, estimates.scale,
+  )
   Rehearsal { candidate, spread: estimates, score }
 }
 

@@ -1,6 +1,6 @@
 // What the claims mean by "all of a plan's samples". These definitions list the samples one by one.
 // They're only for proofs, and are never built.
-part proofs/averages, proofs/lists, proofs/units
+part proofs/averages, proofs/lists, proofs/scales, proofs/units
 
 import big
 import ./forest { ForestType, Plot }
@@ -143,6 +143,36 @@ pub proof fn estimates_are_unbiased(types: [ForestType], takes: [Int], scale: In
     type_is_unbiased(volumes, takes[count - 1], scale)
     sum_of_sums(others, last)
   }
+}
+
+// An estimate is within tolerance if it's off by no more than that share of the true volume.
+pub spec fn is_within(estimate: Int, truth: Int, tolerance: Fraction) -> Bool {
+  max(estimate - truth, truth - estimate) * tolerance.denominator.value()
+    <= tolerance.numerator.value() * truth
+}
+
+// A scale at which none of a usable plan's estimates has to be rounded: the product of its takes.
+pub spec fn plain_scale(takes: [Int]) -> Int {
+  decreases takes.size
+  claim result >= 1
+
+  last = takes.last() else return 1
+  plain_scale(takes[..takes.size - 1]) * max(last, 1)
+}
+
+// This is the number of the plan's samples that are within tolerance, over the number of them all.
+pub spec fn is_hit_rate(
+  rate: Fraction,
+  types: [ForestType],
+  takes: [Int],
+  tolerance: Fraction,
+) -> Bool {
+  scale = plain_scale(takes)
+  all = estimates(types, takes, scale, types.size)
+  is_exact_plan(types, takes, scale)
+    and rate.denominator.value() == all.size
+    and rate.numerator.value()
+      == all.count(estimate => is_within(estimate, true_volume(types) * scale, tolerance))
 }
 
 // What it costs to walk to each plot, times `unit`.

@@ -9,7 +9,7 @@ import ./forest { Forest, ForestType }
 import ./fraction { Fraction, natural }
 import ./halves
 import ./plan { Take }
-import ./samples
+import ./samples { is_within }
 import ./tally { Tally, is_rising, listed }
 
 const max_bands = 20
@@ -196,12 +196,6 @@ pub fn Spread.mean(self) -> Fraction {
 pub fn Spread.variance(self) -> Fraction {
   unit = @estimate(1)
   tally.variance(@longer).add(tally.variance(@shorter)).mul(unit).mul(unit)
-}
-
-// An estimate is within tolerance if it's off by no more than that share of the true volume.
-pub spec fn is_within(estimate: Int, truth: Int, tolerance: Fraction) -> Bool {
-  max(estimate - truth, truth - estimate) * tolerance.denominator.value()
-    <= tolerance.numerator.value() * truth
 }
 
 pub fn Spread.score(self, true_volume: Nat, tolerance: Fraction) -> Score {
