@@ -5,8 +5,9 @@ import system
 import ./forest { Forest }
 import ./percent { Percent }
 import ./plan { Plan, Refusal }
-import ./rehearsal { Candidate }
+import ./rehearsal { Candidate, are_candidates, is_right_choice }
 import ./report
+import ./samples
 import ./sheet { Mistake }
 import ./spread { TooLarge }
 
@@ -47,6 +48,14 @@ fn print(text: Str) {
 // Prints a plan's part of the report as soon as it's known, since a large plan takes a while.
 // Returns none if the plan is refused.
 fn try_plan(tract: Forest, proposal: Plan, options: Options) -> Candidate? {
+  claim if succeeds {
+    (result is not none) == samples.is_usable(tract.types, proposal.takes)
+  }
+
+  claim if succeeds and result is some(candidate) {
+    candidate.describes(proposal, tract, options.tolerance.share)
+  }
+
   print(report.plan_heading(tract, proposal))
   found = rehearsal.rehearse(tract, proposal, options.tolerance.share) catch e {
     match e {
@@ -64,15 +73,48 @@ fn try_plan(tract: Forest, proposal: Plan, options: Options) -> Candidate? {
   found.candidate
 }
 
+fn try_plans(tract: Forest, proposals: [Plan], options: Options) -> List<Candidate> {
+  claim if succeeds {
+    are_candidates(result, proposals, tract, options.tolerance.share)
+  }
+
+  var candidates = List<Candidate>()
+  for at, proposal in proposals {
+    invariant are_candidates(candidates, proposals[..at], tract, options.tolerance.share)
+
+    if try_plan(tract, proposal, options) is some(candidate) { candidates.push(candidate) }
+  }
+
+  candidates
+}
+
 fn run(options: Options) -> Candidate? {
+  // The plan that the report names is the right one, for the forest and the plans that were read.
+  claim before report.closing(named) {
+    any Forest.parse(_) returned forest_read {
+      any plan.parse_all(_, _) returned plans_read {
+        is_right_choice(
+          named, plans_read, forest_read, options.tolerance.share, options.confidence.share,
+        )
+      }
+    }
+  }
+
+  claim if succeeds {
+    any report.closing(named) returned _ { named == result }
+  }
+
   plots_text = read(options.plots)
   plans_text = read(options.plans)
   tract = Forest.parse(plots_text) catch e { fail mistake_in(options.plots, e) }
   proposals = plan.parse_all(plans_text, tract) catch e { fail mistake_in(options.plans, e) }
 
   print(report.opening(tract, options.tolerance, options.confidence))
-  candidates = proposals.filter_map(proposal => try_plan(tract, proposal, options))
+  candidates = try_plans(tract, proposals, options)
   chosen = rehearsal.choose(candidates, options.confidence.share)
+  proof rehearsal.choice_is_right(
+    chosen, candidates, proposals, tract, options.tolerance.share, options.confidence.share,
+  )
   print(report.closing(chosen))
   chosen
 }
@@ -83,6 +125,9 @@ fn report_error(exit_code: u8, message: Str) -> u8 {
 }
 
 fn main() -> u8 {
+  claim (result == 1) == (run returned none)
+  claim if run returned some(_) { result == 0 }
+
   options = cli.read<Options>("rehearse") catch e { return cli.report(e) }
   chosen = run(options) catch failure {
     return match failure {

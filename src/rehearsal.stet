@@ -1,4 +1,6 @@
 // Tries each plan on the forest, and chooses among them.
+part proofs/choices
+
 import ./forest { Forest }
 import ./fraction { Fraction }
 import ./plan { Plan, Refusal }
@@ -15,6 +17,48 @@ pub spec fn Candidate.describes(self, proposal: Plan, forest: Forest, tolerance:
   @name == proposal.name
     and samples.is_average_cost(@cost, forest.types, proposal.takes)
     and samples.is_hit_rate(@hit_rate, forest.types, proposal.takes, tolerance)
+}
+
+// There's a candidate for each plan that can be used, in the plans' order, and no other.
+pub spec fn are_candidates(
+  candidates: [Candidate],
+  proposals: [Plan],
+  forest: Forest,
+  tolerance: Fraction,
+) -> Bool {
+  usable = proposals.filter(proposal => samples.is_usable(forest.types, proposal.takes))
+  candidates.size == usable.size
+    and every i in 0..usable.size { candidates[i].describes(usable[i], forest, tolerance) }
+}
+
+// What the team relies on, in terms of the plans' own samples.
+pub spec fn is_right_choice(
+  chosen: Candidate?,
+  proposals: [Plan],
+  forest: Forest,
+  tolerance: Fraction,
+  confidence: Fraction,
+) -> Bool {
+  // What's named is one of the plans, which skips no type and is accurate often enough.
+  is_accurate = if chosen is some(named) {
+    any proposal in proposals {
+      named.describes(proposal, forest, tolerance)
+        and samples.is_usable(forest.types, proposal.takes)
+        and samples.is_accurate(forest.types, proposal.takes, tolerance, confidence)
+    }
+  } else {
+    true
+  }
+
+  // If any plan would do, then one is named, and it costs no more than that plan.
+  is_cheapest = every other in proposals {
+    if samples.is_usable(forest.types, other.takes)
+        and samples.is_accurate(forest.types, other.takes, tolerance, confidence) {
+      chosen is some(named) and samples.costs_at_least(forest.types, other.takes, named.cost)
+    }
+  }
+
+  is_accurate and is_cheapest
 }
 
 pub data Rehearsal { candidate: Candidate, spread: Spread, score: Score }

@@ -175,6 +175,19 @@ pub spec fn is_hit_rate(
       == all.count(estimate => is_within(estimate, true_volume(types) * scale, tolerance))
 }
 
+// At least this share of the plan's samples are within tolerance.
+pub spec fn is_accurate(
+  types: [ForestType],
+  takes: [Int],
+  tolerance: Fraction,
+  confidence: Fraction,
+) -> Bool {
+  scale = plain_scale(takes)
+  all = estimates(types, takes, scale, types.size)
+  hits = all.count(estimate => is_within(estimate, true_volume(types) * scale, tolerance))
+  confidence.numerator.value() * all.size <= hits * confidence.denominator.value()
+}
+
 // What it costs to walk to each plot, times `unit`.
 pub spec fn plot_costs(plots: [Plot], unit: Int) -> [Int] {
   plots.map(plot => plot.cost.numerator.value() * unit / max(plot.cost.denominator.value(), 1))
@@ -202,4 +215,11 @@ pub spec fn is_average_cost(cost: Fraction, types: [ForestType], takes: [Int]) -
   unit = cost_unit(forest.all_plots(types))
   all = costs(types, takes, unit, types.size)
   is_cost_unit(forest.all_plots(types), unit) and cost.is_ratio(all.sum(), all.size * unit)
+}
+
+// On average, the plan's samples cost this much or more.
+pub spec fn costs_at_least(types: [ForestType], takes: [Int], cost: Fraction) -> Bool {
+  unit = cost_unit(forest.all_plots(types))
+  all = costs(types, takes, unit, types.size)
+  cost.numerator.value() * (all.size * unit) <= all.sum() * cost.denominator.value()
 }
