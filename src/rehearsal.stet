@@ -120,7 +120,15 @@ pub fn choose(candidates: [Candidate], confidence: Fraction) -> Candidate? {
     }
   }
 
+  // No plan that's as cheap is more accurate, and none that's as good on both counts comes first.
+  claim if result is some(chosen) {
+    any place in 0..candidates.size {
+      candidates[place] == chosen and wins_ties(candidates, place, confidence)
+    }
+  }
+
   var best: Candidate? = none
+  spec var best_at = 0
   for at, candidate in candidates {
     invariant every other in candidates[..at] {
       if confidence.is_at_most(other.hit_rate) {
@@ -128,21 +136,45 @@ pub fn choose(candidates: [Candidate], confidence: Fraction) -> Candidate? {
       }
     }
 
+    invariant if best is some(leader) {
+      0 <= best_at < at
+        and candidates[best_at] == leader
+        and wins_ties(candidates[..at], best_at, confidence)
+    }
+
     if not candidate.is_accurate(confidence) { continue }
     if best is some(leader) and not candidate.beats(leader) { continue }
 
     prove every other in candidates[..at] {
-      if confidence.is_at_most(other.hit_rate) { candidate.cost.is_at_most(other.cost) }
+      if confidence.is_at_most(other.hit_rate) {
+        candidate.cost.is_at_most(other.cost)
+          and not (other.cost.is_at_most(candidate.cost)
+            and candidate.hit_rate.is_at_most(other.hit_rate))
+      }
     } by {
       if best is some(leader) {
         fraction.order_is_transitive(candidate.cost, leader.cost, other.cost)
+        fraction.order_is_transitive(leader.cost, other.cost, candidate.cost)
+        fraction.order_is_transitive(other.cost, candidate.cost, leader.cost)
+        fraction.order_is_transitive(candidate.hit_rate, other.hit_rate, leader.hit_rate)
       }
     }
 
     best = candidate
+    spec best_at = at
   }
 
   best
+}
+
+spec fn wins_ties(candidates: [Candidate], place: Int, confidence: Fraction) -> Bool {
+  0 <= place < candidates.size and every i, other in candidates {
+    chosen = candidates[place]
+    if confidence.is_at_most(other.hit_rate) and other.cost.is_at_most(chosen.cost) {
+      other.hit_rate.is_at_most(chosen.hit_rate)
+        and (i >= place or not chosen.hit_rate.is_at_most(other.hit_rate))
+    }
+  }
 }
 
 fn Candidate.beats(self, other: Candidate) -> Bool {
