@@ -5,6 +5,7 @@ part of tally
 pub fn combine(first: [Entry], second: [Entry]) -> Tally {
   claim tallies(result, sums(listed(first), listed(second)))
   claim if is_rising(first) { is_rising(result) }
+  claim if has_no_zero(first) and has_no_zero(second) { has_no_zero(result) }
 
   if first.is_empty() or second.is_empty() {
     proof pairs_are_sums([], first, second)
@@ -56,6 +57,7 @@ fn combine_by_merging(first: [Entry], second: [Entry]) -> Tally {
 
   claim counts_pairs(result, first, second, 1)
   claim if is_rising(first) { is_rising(result) }
+  claim if has_no_zero(first) and has_no_zero(second) { has_no_zero(result) }
 
   if second is [only] {
     combined = first.map(entry => Entry {
@@ -84,6 +86,7 @@ type Digit = Int where 0 <= it < digit_base
 fn combine_by_digits(first: [Entry], second: [Entry], step: Int, factor: Nat) -> Tally {
   proved require step >= 1, is_on_grid(first, step), is_on_grid(second, step)
   claim is_rising(result) and counts_pairs(result, first, second, factor.value())
+  claim if factor.value() > 0 { has_no_zero(result) }
 
   proof pairs_commute(first, second)
   if has_long_count(first) {
@@ -147,6 +150,7 @@ fn terms(tally: [Entry], step: Int) -> List<Term> {
 fn combine_on_grid(first: [Entry], second: [Entry], step: Int, factor: Nat) -> Tally {
   proved require step >= 1, is_on_grid(first, step), is_on_grid(second, step)
   claim is_rising(result) and counts_pairs(result, second, first, factor.value())
+  claim if factor.value() > 0 { has_no_zero(result) }
 
   outer = terms(first, step)
   inner = terms(second, step)

@@ -10,7 +10,7 @@ import ./fraction { Fraction, natural }
 import ./halves
 import ./plan { Take }
 import ./samples { is_within }
-import ./tally { Tally, is_rising, listed }
+import ./tally { Tally, has_no_zero, is_rising, listed }
 
 const max_bands = 20
 
@@ -18,6 +18,9 @@ const max_bands = 20
 // could take as many entries as the product of their sizes, and most questions don't need that.
 pub type Spread { pub readonly scale: Scale, longer: Tally, shorter: Tally }
   claim is_rising(@longer)
+    and is_rising(@shorter)
+    and has_no_zero(@longer)
+    and has_no_zero(@shorter)
 
 // The total of each sample.
 pub spec fn Spread.totals(self) -> [Int] { samples.sums(listed(@longer), listed(@shorter)) }
@@ -84,6 +87,7 @@ pub fn Spread.of(forest: Forest, takes: [Take]) -> Spread {
 fn type_tally(forest_type: ForestType, wanted: Take, scale: Scale) -> Tally {
   require wanted >= 1
   claim tally.tallies(result, samples.type_estimates(forest_type.volumes(), wanted, scale))
+  claim has_no_zero(result)
 
   weight = forest_type.plots.size * scale / wanted
   values: List<tally.Total> = forest_type.plots.map(plot => plot.volume * weight)
@@ -126,14 +130,34 @@ pub fn Spread.sample_count(self) -> Nat {
   tally.sample_count(@longer).mul(tally.sample_count(@shorter))
 }
 
-// Every different estimate, from the lowest to the highest.
+// There's one row for each different estimate, from the lowest to the highest, with the number of
+// samples that give it.
+pub spec fn Spread.is_listed_by(self, rows: [Frequency]) -> Bool {
+  (every row in rows {
+    row.estimate.denominator.value() == @scale
+      and row.count.value() == @totals().count_of(row.estimate.numerator.value())
+      and row.count.value() > 0
+  })
+    and (every total in @totals() {
+      any row in rows { row.estimate.numerator.value() == total }
+    })
+    and (every i in 1..rows.size {
+      rows[i - 1].estimate.numerator.value() < rows[i].estimate.numerator.value()
+    })
+}
+
 pub fn Spread.frequencies(self) -> List<Frequency> {
-  tally.combine(@longer, @shorter)
-    .map(entry => Frequency { estimate: @estimate(entry.total), count: entry.count })
+  claim @is_listed_by(result)
+
+  combined = tally.combine(@longer, @shorter)
+  proof tally.entries_are_counts(combined, @totals())
+  combined.map(entry => Frequency { estimate: @estimate(entry.total), count: entry.count })
 }
 
 // The same, or none if there are more than `most` different estimates.
 pub fn Spread.few_frequencies(self, most: Int) -> List<Frequency>? {
+  claim if result is some(rows) { @is_listed_by(rows) and rows.size <= most }
+
   // Combining tallies never shortens them, so a long one needn't be tried.
   if @longer.size > most { return none }
 
@@ -168,13 +192,32 @@ fn band_width(low: Int, high: Int) -> Int {
   }
 }
 
-pub fn Spread.lowest(self) -> Fraction { @estimate(@lowest_total()) }
+// Some sample gives this estimate, and none gives a lower one.
+pub fn Spread.lowest(self) -> Fraction {
+  claim result.denominator.value() == @scale and @totals().has(result.numerator.value())
+  claim every total in @totals() { result.numerator.value() <= total }
 
-pub fn Spread.highest(self) -> Fraction { @estimate(@highest_total()) }
+  @estimate(@lowest_total())
+}
 
-fn Spread.lowest_total(self) -> Int { @longer[0].total + @shorter[0].total }
+pub fn Spread.highest(self) -> Fraction {
+  claim result.denominator.value() == @scale and @totals().has(result.numerator.value())
+  claim every total in @totals() { total <= result.numerator.value() }
+
+  @estimate(@highest_total())
+}
+
+fn Spread.lowest_total(self) -> Int {
+  claim @totals().has(result) and every total in @totals() { result <= total }
+
+  proof tally.ends_add_up_to_extremes(@longer, @shorter)
+  @longer[0].total + @shorter[0].total
+}
 
 fn Spread.highest_total(self) -> Int {
+  claim @totals().has(result) and every total in @totals() { total <= result }
+
+  proof tally.ends_add_up_to_extremes(@longer, @shorter)
   @longer[@longer.size - 1].total + @shorter[@shorter.size - 1].total
 }
 

@@ -1,5 +1,5 @@
 // Counts samples by their totals, without listing them.
-part combining, proofs/tallies, proofs/pairs, proofs/limits
+part combining, proofs/tallies, proofs/pairs, proofs/limits, proofs/members
 
 import big { Nat }
 import ./fraction { Fraction, natural }
@@ -19,6 +19,11 @@ pub spec fn is_rising(tally: [Entry]) -> Bool {
   }
 }
 
+// Every total in the tally belongs to some sample.
+pub spec fn has_no_zero(tally: [Entry]) -> Bool {
+  every entry in tally { entry.count.value() > 0 }
+}
+
 // The total of each of the tally's samples.
 pub spec fn listed(tally: [Entry]) -> [Int] {
   tally.flat_map(entry => repeated(entry.total, entry.count.value()))
@@ -35,7 +40,7 @@ pub spec fn tallies(tally: [Entry], totals: [Int]) -> Bool { is_permutation(list
 
 // The tally of one sample that has no plots.
 pub fn of_empty_sample() -> Tally {
-  claim is_rising(result) and listed(result) == [0]
+  claim is_rising(result) and has_no_zero(result) and listed(result) == [0]
 
   [Entry { total: 0, count: natural(1) }]
 }
@@ -44,13 +49,15 @@ pub fn of_empty_sample() -> Tally {
 pub fn of_samples(values: [Total], size: Size) -> Tally {
   require size <= values.size
   claim is_rising(result) and tallies(result, samples.totals(values, values.size, size))
+  claim has_no_zero(result)
 
   // by_size[k] tallies the samples of k plots from among those seen so far.
   var by_size = List.filled(size + 1, Tally())
   by_size[0] = of_empty_sample()
   prove every k in 1..size + 1 { tallies(by_size[k], samples.totals(values, 0, k)) }
   for at, value in values {
-    invariant by_size.size == size + 1 and every row in by_size { is_rising(row) }
+    invariant by_size.size == size + 1
+      and every row in by_size { is_rising(row) and has_no_zero(row) }
     invariant every k in max(size - (values.size - at), 0)..size + 1 {
       tallies(by_size[k], samples.totals(values, at, k))
     }
@@ -62,7 +69,8 @@ pub fn of_samples(values: [Total], size: Size) -> Tally {
 
     // Going down means that by_size[k - 1] doesn't have this plot yet, so it's never taken twice.
     for k in reverse smallest..largest + 1 {
-      invariant by_size.size == size + 1 and every row in by_size { is_rising(row) }
+      invariant by_size.size == size + 1
+        and every row in by_size { is_rising(row) and has_no_zero(row) }
       invariant every i in 0..size + 1 {
         if i < k or i > largest { identical(by_size[i], before[i]) }
       }
@@ -190,6 +198,7 @@ fn count_below(first: [Entry], running: [Nat], second: [Entry], limit: Nat) -> N
 fn merge(take base: Tally, extra: [Entry], shift: Total) -> Tally {
   claim is_merge(result, old base, extra, shift)
   claim if is_rising(old base) and is_rising(extra) { is_rising(result) }
+  claim if has_no_zero(old base) and has_no_zero(extra) { has_no_zero(result) }
 
   spec bases = base
   spec are_rising = is_rising(base) and is_rising(extra)

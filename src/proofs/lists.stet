@@ -116,3 +116,34 @@ pub proof fn weighted_totals(volumes: [Int], values: [Int], factor: Int, count: 
       == shifted(smaller, volumes[count - 1]).map(total => total * factor)
   }
 }
+
+pub spec fn has_extremes(numbers: [Int], lowest: Int, highest: Int) -> Bool {
+  numbers.has(lowest)
+    and numbers.has(highest)
+    and every number in numbers { lowest <= number <= highest }
+}
+
+pub proof fn sum_is_in_sums(firsts: [Int], seconds: [Int], first: Int, second: Int) {
+  require firsts.has(first), seconds.has(second)
+  claim sums(firsts, seconds).has(first + second)
+
+  count_in_sums(firsts, seconds, first + second)
+}
+
+pub proof fn bounds_of_sums(
+  firsts: [Int],
+  seconds: [Int],
+  low: Int,
+  high: Int,
+  other_low: Int,
+  other_high: Int,
+) {
+  require every first in firsts { low <= first <= high }
+  require every second in seconds { other_low <= second <= other_high }
+  decreases seconds.size
+  claim every sum in sums(firsts, seconds) { low + other_low <= sum <= high + other_high }
+
+  if seconds.size > 0 {
+    bounds_of_sums(firsts, seconds[..seconds.size - 1], low, high, other_low, other_high)
+  }
+}
