@@ -73,6 +73,15 @@ pub fn rehearse(forest: Forest, proposal: Plan, tolerance: Fraction) -> Rehearsa
 
   claim if succeeds { result.candidate.describes(proposal, forest, tolerance) }
 
+  // The spread and the score that are reported are those of this plan's samples.
+  claim if succeeds {
+    spec scale = result.spread.scale
+    spec all = samples.estimates(forest.types, proposal.takes, scale, forest.types.size)
+    samples.is_exact_plan(forest.types, proposal.takes, scale)
+      and is_permutation(result.spread.totals(), all)
+      and result.score.counts(all, samples.true_volume(forest.types) * scale, tolerance)
+  }
+
   // The mean that's reported is the true volume exactly.
   claim if succeeds {
     if result.spread.mean() returns mean {

@@ -2,7 +2,7 @@
 //
 // A sample scales each type's sampled volume up by (plots in the type / plots taken), and adds the
 // results. To keep that exact in whole numbers, a sample's *total* is its estimate times `scale`.
-part proofs/scores
+part proofs/bands, proofs/scores
 
 import big { Nat }
 import ./forest { Forest, ForestType }
@@ -165,23 +165,64 @@ pub fn Spread.few_frequencies(self, most: Int) -> List<Frequency>? {
   if all.size > most { none } else { all }
 }
 
+pub spec fn Band.holds(self, total: Int, scale: Int) -> Bool {
+  @from.value() * scale <= total < @below.value() * scale
+}
+
 // Groups the estimates into at most `max_bands` bands of the same round width.
 pub fn Spread.bands(self) -> List<Band> {
+  claim every band in result {
+    band.count.value() == @totals().count(total => band.holds(total, @scale))
+  }
+
+  // The bands leave no gap and don't overlap, and no sample falls outside them.
+  claim every i in 1..result.size { result[i].from.value() == result[i - 1].below.value() }
+  claim result.sum(band => band.count.value()) == @totals().size
+
+  claim 1 <= result.size <= 20
+  claim every band in result {
+    band.below.value() - band.from.value() == result[0].below.value() - result[0].from.value()
+  }
+
   low = @lowest_total() / @scale
   high = @highest_total() / @scale
   width = band_width(low, high)
   first = low / width
   edges = List.filled_by(high / width - first + 2, i => natural(first + i).mul(natural(width)))
   below = tally.count_pairs_below(@longer, @shorter, edges.map(edge => edge.mul(natural(@scale))))
-  List.filled_by(edges.size - 1, i => Band {
+  bands = List.filled_by(edges.size - 1, i => Band {
     from: edges[i],
     below: edges[i + 1],
     count: difference(below[i + 1], below[i]),
   })
+
+  prove every i in 0..edges.size { edges[i].value() == (first + i) * width }
+  prove every i in 0..edges.size {
+    below[i].value() == @totals().count(total => total < edges[i].value() * @scale)
+  }
+
+  prove every i in 0..bands.size {
+    bands[i].count.value() == @totals().count(total => bands[i].holds(total, @scale))
+  } by {
+    count_in_band(@totals(), bands[i], @scale)
+  }
+
+  prove every total in @totals() {
+    edges[0].value() * @scale <= total < edges[edges.size - 1].value() * @scale
+  } by {
+    edges_surround(total, @lowest_total(), @highest_total(), @scale, width)
+  }
+
+  prove below[0].value() == 0
+  prove below[bands.size].value() == @totals().size
+  proof differences_add_up(bands, below)
+  bands
 }
 
 // The first of 1, 2, 5, 10, 20, 50 and so on that needs few enough bands.
 fn band_width(low: Int, high: Int) -> Int {
+  claim result >= 1 and high / result - low / result < max_bands
+
   var power = 1
   loop {
     for width in [power, 2 * power, 5 * power] {
@@ -241,9 +282,17 @@ pub fn Spread.variance(self) -> Fraction {
   tally.variance(@longer).add(tally.variance(@shorter)).mul(unit).mul(unit)
 }
 
+// A miss is too low if it's below the truth, and too high if it's above.
+pub spec fn Score.counts(self, totals: [Int], truth: Int, tolerance: Fraction) -> Bool {
+  @within.value() == totals.count(total => is_within(total, truth, tolerance))
+    and @too_low.value()
+      == totals.count(total => total < truth and not is_within(total, truth, tolerance))
+    and @too_high.value()
+      == totals.count(total => total > truth and not is_within(total, truth, tolerance))
+}
+
 pub fn Spread.score(self, true_volume: Nat, tolerance: Fraction) -> Score {
-  claim result.within.value()
-    == @totals().count(total => is_within(total, true_volume.value() * @scale, tolerance))
+  claim result.counts(@totals(), true_volume.value() * @scale, tolerance)
   claim result.too_low.value() + result.within.value() + result.too_high.value() == @totals().size
 
   // Totals are whole numbers, so rounding the margin down shuts none out.
