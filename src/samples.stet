@@ -1,6 +1,6 @@
 // What the claims mean by "all of a plan's samples". These definitions list the samples one by one.
 // They're only for proofs, and are never built.
-part proofs/averages, proofs/lists, proofs/scales, proofs/units
+part proofs/averages, proofs/lists, proofs/scales, proofs/squares, proofs/units
 
 import big
 import ./forest { ForestType, Plot }
@@ -143,6 +143,14 @@ pub proof fn estimates_are_unbiased(types: [ForestType], takes: [Int], scale: In
     type_is_unbiased(volumes, takes[count - 1], scale)
     sum_of_sums(others, last)
   }
+}
+
+pub spec fn sum_of_squares(numbers: [Int]) -> Int { numbers.sum(number => number * number) }
+
+// The variance, which is the mean of the squares less the square of the mean, times the size
+// squared.
+pub spec fn scatter(numbers: [Int]) -> Int {
+  numbers.size * sum_of_squares(numbers) - numbers.sum() * numbers.sum()
 }
 
 // An estimate is within tolerance if it's off by no more than that share of the true volume.

@@ -278,8 +278,17 @@ pub fn Spread.mean(self) -> Fraction {
 
 // The square of the standard error. The two tallies are independent, so their variances add.
 pub fn Spread.variance(self) -> Fraction {
+  claim result.is_ratio(
+    samples.scatter(@totals()),
+    @totals().size * @totals().size * @scale * @scale,
+  )
+
+  proof samples.sum_of_sums(listed(@longer), listed(@shorter))
+  proof samples.scatter_of_sums(listed(@longer), listed(@shorter))
   unit = @estimate(1)
-  tally.variance(@longer).add(tally.variance(@shorter)).mul(unit).mul(unit)
+  of_totals = tally.variance(@longer).add(tally.variance(@shorter))
+  prove of_totals.is_ratio(samples.scatter(@totals()), @totals().size * @totals().size)
+  of_totals.mul(unit).mul(unit)
 }
 
 // A miss is too low if it's below the truth, and too high if it's above.

@@ -129,8 +129,15 @@ pub fn sum_of_totals(tally: [Entry]) -> Nat {
 
 // The average squared distance of the samples' totals from their mean.
 pub fn variance(tally: [Entry]) -> Fraction {
+  claim result.numerator.value() == samples.scatter(listed(tally))
+  claim result.denominator.value() == listed(tally).size * listed(tally).size
+
+  proof sum_by_entries(tally, total => total * total)
   var squares = Nat.zero()
-  for entry in tally {
+  for at, entry in tally {
+    invariant squares.value()
+      == tally[..at].sum(done => done.count.value() * (done.total * done.total))
+
     squares = squares.add(entry.count.mul(natural(entry.total).pow(2)))
   }
 
