@@ -1,5 +1,6 @@
 // These tests run the real main on a simulated machine.
 import server/scenarios { CommandResult, run_command, start_command, write_file }
+import ./expected { Goal, Proposal, Proposals }
 import ./fraction
 import ./trials { Stands }
 
@@ -145,6 +146,48 @@ test "the choice matches a list of every sample" (
       expect run.exit_code == 1
     }
   })
+}
+
+fn check_report(stands: Stands, proposals: [Proposal], goal: Goal) {
+  (lines, exit_code) = expected.report(stands, proposals, goal)
+  with_tool(() => {
+    write_file("plots", trials.plots_file(stands))
+    write_file("plans", expected.plans_file(stands, proposals))
+    run = run_command("plots plans {goal.options()}")
+    expect run.stdout.lines().map(line => line.words().list().join(" ")) == lines
+    expect run.exit_code == exit_code and run.stderr == ""
+  })
+}
+
+test "the whole report matches a list of every sample" (
+  stands: Stands,
+  proposals: Proposals,
+  goal: Goal,
+) with scenarios {
+  check_report(stands, proposals, goal)
+}
+
+// Generated forests seldom have enough different estimates for bands.
+test "the whole report matches when its spreads are long enough for bands" with scenarios {
+  largest = each(1, 2, 5, 10, 20, 40)
+  stands = List.filled_by(4, i => trials.Stand {
+    plots: List.filled_by(5 - i % 2, j => trials.Plot {
+      volume: (i * 17 + j * j * 13 + j) % (largest + 1),
+      cost: (i + j) % 6,
+    }),
+    choice: 0,
+  })
+
+  check_report(
+    stands,
+    [
+      Proposal { choices: [0, 0, 0, 0], flaw: none, flawed: 0 },
+      Proposal { choices: [0, 0, 0, 0], flaw: :skips, flawed: 3 },
+      Proposal { choices: [2, 2, 1, 1], flaw: none, flawed: 0 },
+      Proposal { choices: [3, 2, 2, 1], flaw: none, flawed: 0 },
+    ],
+    Goal { tolerance: 255, confidence: 800, lists_all: each(false, true) },
+  )
 }
 
 test "a damaged file is read or refused, without a panic" (
