@@ -10,6 +10,16 @@ from fractions import Fraction
 from statistics import variance
 
 
+def cents(volume):
+    """A plot's walking cost, which differs from plot to plot."""
+    return volume * 37 % 1000
+
+
+def number(text):
+    """Reads an exact estimate, such as 412 1/3."""
+    return sum(map(Fraction, text.split()))
+
+
 def rehearse(sizes, takes, largest_volume):
     """Returns a random forest's volumes, and the report on one plan as a table of labels."""
     rng = random.Random(1)
@@ -18,7 +28,7 @@ def rehearse(sizes, takes, largest_volume):
         print("plot,type,volume,cost", file=plots)
         for i, volumes in enumerate(forest):
             for j, volume in enumerate(volumes):
-                print(f"{i}-{j},t{i},{volume},1", file=plots)
+                print(f"{i}-{j},t{i},{volume},{cents(volume) / 100}", file=plots)
     with open("plans.csv", "w") as plans:
         print("plan", *(f"t{i}" for i in range(len(takes))), sep=",", file=plans)
         print("A", *takes, sep=",", file=plans)
@@ -38,6 +48,13 @@ def check_formulas(sizes, takes, largest_volume):
     assert report["Mean estimate"] == str(sum(map(sum, forest)))
     squared = sum(len(v) * (len(v) - n) * variance(v) / n for v, n in zip(forest, takes))
     assert report["Standard error"] == f"{math.sqrt(squared):.2f}"
+
+    cost = sum(Fraction(n * sum(map(cents, v)), len(v)) for v, n in zip(forest, takes))
+    assert number(report["Average walking cost"]) * 100 == math.floor(cost + Fraction(1, 2))
+    for label, reverse in ("Lowest estimate", False), ("Highest estimate", True):
+        ends = (sorted(v, reverse=reverse)[:n] for v, n in zip(forest, takes))
+        estimate = sum(Fraction(size * sum(end), len(end)) for size, end in zip(sizes, ends))
+        assert number(report[label]) == estimate
 
 
 def check_counts(sizes, takes, largest_volume):
@@ -64,7 +81,15 @@ def check_counts(sizes, takes, largest_volume):
     assert report["Too high"].split()[0] == str(high)
     assert report["Within tolerance"].split()[0] == str(sum(spread.values()) - low - high)
 
+    bands = {label: int(count) for label, count in report.items() if "to under" in label}
+    assert sum(bands.values()) == sum(spread.values())
+    for label, printed in bands.items():
+        start, end = (int(edge) * scale for edge in label.split(" to under "))
+        assert printed == sum(count for total, count in spread.items() if start <= total < end)
+
 
 check_counts([90, 80, 75, 64], [30, 20, 30, 24], 7)
+check_counts([23, 19, 17, 13], [7, 5, 6, 4], 3)
+check_formulas([53, 47, 51, 49], [7, 9, 11, 13], 150)
 check_formulas([100, 200, 300, 400], [10, 20, 30, 40], 300)
 check_formulas([41, 52, 63, 37, 47], [5, 7, 8, 6, 9], 150)
