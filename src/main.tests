@@ -1,4 +1,5 @@
 // These tests run the real main on a simulated machine.
+import random
 import server/scenarios { CommandResult, run_command, start_command, write_file }
 import ./expected { Goal, Proposal, Proposals }
 import ./fraction
@@ -165,6 +166,32 @@ test "the whole report matches a list of every sample" (
   goal: Goal,
 ) with scenarios {
   check_report(stands, proposals, goal)
+}
+
+// The generated inputs above didn't notice too low being printed for too high. These are drawn
+// evenly, with tolerances that samples often miss.
+test "the whole report matches on a hundred drawn forests" with scenarios {
+  var rng = random.new(u64(each(0..100)))
+  stands = List.filled_by(1 + rng.below(4), _ => trials.Stand {
+    plots: List.filled_by(1 + rng.below(5), _ => trials.Plot {
+      volume: rng.below(41),
+      cost: rng.below(6),
+    }),
+    choice: 0,
+  })
+
+  flaws: List<expected.Flaw?> = [none, none, none, none, :skips, :wants_too_many]
+  proposals = List.filled_by(4, _ => Proposal {
+    choices: [u8(rng.below(60)), u8(rng.below(60)), u8(rng.below(60)), u8(rng.below(60))],
+    flaw: flaws[rng.below(flaws.size)],
+    flawed: u8(rng.below(12)),
+  })
+
+  check_report(stands, proposals, Goal {
+    tolerance: rng.below(400),
+    confidence: rng.below(1001),
+    lists_all: rng.below(4) == 0,
+  })
 }
 
 // Generated forests seldom have enough different estimates for bands.
