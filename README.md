@@ -28,24 +28,47 @@ over the types. A plan's cost is the average walking cost of its samples. Up to 
 estimates are listed, as exact fractions. More are grouped into bands, unless you pass
 `--every-estimate`.
 
-The exit code is 0 if a plan is chosen, 1 if none is accurate enough, 2 for bad input, and 3 if the
-output couldn't be written.
+| Exit code | Meaning                                                                   |
+|-----------|---------------------------------------------------------------------------|
+| 0         | A plan is chosen.                                                         |
+| 1         | No plan is accurate often enough.                                         |
+| 2         | The input is bad, or a plan's estimates are too large to count exactly.   |
+| 3         | The output couldn't be written.                                           |
+| 101       | A check inside the program failed, which is a bug.                        |
+| 102       | Memory ran out. The report stops at that plan's heading, and chooses none. |
+
+The system may instead kill a run that takes too much memory, which a shell shows as 137.
 
 ## How large a forest it can take
 
-Time and memory go by how many different totals there are, and not by how many samples. These are
-for one plan, with volumes between 100 and 400:
+Time and memory go by how many different totals there are, and not by how many samples. That depends
+on the number of types, on the fractions that they're scaled up by, and on how widely the volumes
+range. Each row is for one plan, and a run takes the sum of its plans' times. Even volumes are
+between 100 and 400. Skewed ones average 250, and run from about 20 to 1,700.
 
-| Plots | Types | Plots taken                        | Time  | Memory |
-|-------|-------|------------------------------------|-------|--------|
-| 200   | 4     | 7, 9, 11 and 13                    | 0.1 s | 13 MB  |
-| 1,000 | 4     | a tenth of each type               | 5 s   | 22 MB  |
-| 240   | 5     | 5, 7, 8, 6 and 9                   | 8 s   | 380 MB |
-| 311   | 6     | 7, 9, 11, 13, 8 and 17             | 15 s  | 1.3 GB |
+| Plots in each type     | Plots taken         | Volumes | Time  | Memory |
+|------------------------|---------------------|---------|-------|--------|
+| 83, 61, 47             | 12, 9, 7            | skewed  | 1 s   | 340 MB |
+| 53, 47, 51, 49         | 7, 9, 11, 13        | even    | 6 s   | 430 MB |
+| 83, 61, 47, 29         | 12, 9, 7, 4         | even    | 10 s  | 390 MB |
+| 83, 61, 47, 29         | 12, 9, 7, 4         | skewed  | 45 s  | 800 MB |
+| 83, 61, 47, 29         | 25, 18, 14, 9       | skewed  | 3 min | 1.8 GB |
+| 41, 52, 63, 37, 47     | 5, 7, 8, 6, 9       | even    | 9 s   | 400 MB |
+| 41, 52, 63, 37, 47, 71 | 7, 9, 11, 13, 8, 17 | even    | 6 min | 7.2 GB |
 
-Each further type that's scaled up by an awkward fraction, such as 50/13, multiplies the work, and
-enough of them will exhaust memory. Volumes in coarser units help, and so does taking a simple share
-of each type. `--every-estimate` needs about 350 bytes for each line that it prints.
+Those are the figures to expect of a real forest, whose types are unequal. They aren't limits: more
+types or more widely spread volumes take more, and the command gives no warning before it exhausts
+memory. It's far quicker in the lucky cases where the types are the same size, or the plan takes
+exactly the same share of each:
+
+| Plots in each type     | Plots taken         | Volumes | Time  | Memory |
+|------------------------|---------------------|---------|-------|--------|
+| 50, 50, 50, 50         | 7, 9, 11, 13        | even    | 0.1 s | 15 MB  |
+| 84, 60, 48, 28         | 21, 15, 12, 7       | skewed  | 1 s   | 15 MB  |
+| 100, 200, 300, 400     | 10, 20, 30, 40      | even    | 6 s   | 24 MB  |
+
+Volumes in coarser units help too. `--every-estimate` needs about 350 bytes for each line that it
+prints. `slow/sizes.py tmp/rehearse` measures these rows on your machine.
 
 ## What's proved
 
