@@ -7,10 +7,7 @@ pub fn combine(first: [Entry], second: [Entry]) -> Tally {
   claim if is_rising(first) { is_rising(result) }
   claim if has_no_zero(first) and has_no_zero(second) { has_no_zero(result) }
 
-  if first.is_empty() or second.is_empty() {
-    proof pairs_are_sums([], first, second)
-    return []
-  }
+  if first.is_empty() or second.is_empty() { return [] }
 
   first_step = common_step(first)
   second_step = common_step(second)
@@ -164,7 +161,6 @@ fn combine_on_grid(first: [Entry], second: [Entry], step: Int, factor: Nat) -> T
 
   var combined = Tally()
   for slot, count in slots {
-    invariant is_rising(combined) and every entry in combined { entry.total < lowest + slot * step }
     invariant every total: u64 {
       count_at(combined, total) == factor.value() * slots_at(slots, slot, step, total - lowest)
     }

@@ -115,8 +115,6 @@ fn Forest.of(plots: [Plot]) -> Forest {
   })
 
   spec entries = groups.entry_list()
-  prove types.size == entries.size
-  prove every i in 0..types.size { is_permutation(types[i].plots, entries[i].value) }
   prove every i in 0..types.size { types[i].name.key == entries[i].key }
   prove every wanted in all_plots(types) + plots {
     all_plots(types).count_of(wanted) == plots.count_of(wanted)
@@ -124,8 +122,6 @@ fn Forest.of(plots: [Plot]) -> Forest {
     sum_by_groups(plots, plot => plot.type_name.key, groups, plot => Int(plot == wanted))
     count_by_types(types, entries, wanted)
   }
-
-  proof permutation_distinct(all_plots(types), plots, plot => plot.name.key)
 
   Forest { types }
 }

@@ -80,6 +80,7 @@ fn try_plans(tract: Forest, proposals: [Plan], options: Options) -> List<Candida
 
   var candidates = List<Candidate>()
   for at, proposal in proposals {
+    // No plan so far has been dropped, unless it was refused.
     invariant are_candidates(candidates, proposals[..at], tract, options.tolerance.share)
 
     if try_plan(tract, proposal, options) is some(candidate) { candidates.push(candidate) }

@@ -50,9 +50,7 @@ pub fn parse_all(text: Str, forest: Forest) -> List<Plan> {
       and every i in 0..at { found[i].is_read_from(plans.rows[i], headings, forest) }
 
     takes = takes_in(row, columns)
-    prove every i in 0..takes.size { is_take(takes[i], row, headings, forest.types[i].name) } by {
-      cases columns[i] is none
-    }
+    prove every i in 0..takes.size { is_take(takes[i], row, headings, forest.types[i].name) }
 
     found.push(Plan { name: plan_names[at].typed, takes })
   }

@@ -212,7 +212,10 @@ fn merge(take base: Tally, extra: [Entry], shift: Total) -> Tally {
   var merged = Tally(), next = 0
   merged.reserve(max(base.size, extra.size))
   for at, entry in take base {
+    // What's been read of both tallies has been merged.
     invariant 0 <= next <= extra.size and is_merge(merged, bases[..at], extra[..next], shift)
+
+    // It stays in order, since it's all below what comes next from either.
     invariant if are_rising {
       is_rising(merged) and is_below(merged, bases, at, 0) and is_below(merged, extra, next, shift)
     }

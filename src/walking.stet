@@ -15,6 +15,7 @@ pub fn average_cost(forest: Forest, takes: [Take]) -> Fraction {
   proof samples.costs_are_whole(all_plots(forest.types))
   var cost = Fraction.whole(natural(0))
   for i, forest_type in forest.types {
+    // This is the mean cost of the samples of the types so far.
     invariant is_mean(cost, samples.costs(forest.types, takes, unit, i), unit)
 
     plots = forest_type.plots

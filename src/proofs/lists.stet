@@ -126,8 +126,6 @@ pub spec fn has_extremes(numbers: [Int], lowest: Int, highest: Int) -> Bool {
 pub proof fn sum_is_in_sums(firsts: [Int], seconds: [Int], first: Int, second: Int) {
   require firsts.has(first), seconds.has(second)
   claim sums(firsts, seconds).has(first + second)
-
-  count_in_sums(firsts, seconds, first + second)
 }
 
 pub proof fn bounds_of_sums(

@@ -18,16 +18,12 @@ pub proof fn entries_are_counts(tally: [Entry], totals: [Int]) {
   require is_rising(tally), tallies(tally, totals)
   claim every entry in tally { entry.count.value() == totals.count_of(entry.total) } by {
     count_in_rising(tally, entry.total)
-    count_in_listed(tally, entry.total)
-    permutation_count_of(listed(tally), totals, entry.total)
   }
 
   claim every total in totals {
     any entry in tally { entry.total == total }
   } by {
-    count_in_rising(tally, total)
     count_in_listed(tally, total)
-    permutation_count_of(listed(tally), totals, total)
   }
 }
 
@@ -49,15 +45,22 @@ pub proof fn ends_add_up_to_extremes(first: [Entry], second: [Entry]) {
   }
 
   if first.size > 0 and second.size > 0 {
+    // Each tally's ends are its own extremes.
     ends_are_extremes(first)
     ends_are_extremes(second)
+
+    // The two lowest make a pair.
     samples.sum_is_in_sums(listed(first), listed(second), first[0].total, second[0].total)
+
+    // So do the two highest.
     samples.sum_is_in_sums(
       listed(first),
       listed(second),
       first[first.size - 1].total,
       second[second.size - 1].total,
     )
+
+    // Every other pair lies between them.
     samples.bounds_of_sums(
       listed(first),
       listed(second),

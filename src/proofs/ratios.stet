@@ -4,9 +4,6 @@ part of fraction
 pub proof fn same_ratio(number: Fraction, top: Int, bottom: Int, new_top: Int, new_bottom: Int) {
   require number.is_ratio(top, bottom), new_bottom > 0, top * new_bottom == new_top * bottom
   claim number.is_ratio(new_top, new_bottom)
-
-  prove bottom * (number.numerator.value() * new_bottom)
-    == bottom * (new_top * number.denominator.value())
 }
 
 pub proof fn add_ratios(

@@ -11,10 +11,6 @@ proof fn takes_divide_plain_scale(takes: [Int]) {
   if takes.last() is some(last) {
     spec others = takes[..takes.size - 1]
     takes_divide_plain_scale(others)
-    multiple_of_multiple(last, plain_scale(others), last)
-    prove every wanted in others { plain_scale(takes) % wanted == 0 } by {
-      multiple_of_multiple(plain_scale(others), last, wanted)
-    }
   }
 }
 
@@ -23,9 +19,6 @@ proof fn plain_scale_is_exact(types: [ForestType], takes: [Int]) {
   claim is_exact_plan(types, takes, plain_scale(takes))
 
   takes_divide_plain_scale(takes)
-  prove every i in 0..types.size { (types[i].plots.size * plain_scale(takes)) % takes[i] == 0 } by {
-    multiple_of_multiple(plain_scale(takes), types[i].plots.size, takes[i])
-  }
 }
 
 proof fn scale_sums(firsts: [Int], seconds: [Int], factor: Int) {
@@ -36,7 +29,6 @@ proof fn scale_sums(firsts: [Int], seconds: [Int], factor: Int) {
   if seconds.last() is some(last) {
     spec others = seconds[..seconds.size - 1]
     scale_sums(firsts, others, factor)
-    prove scaled(seconds, factor) == scaled(others, factor) + [last * factor]
     prove scaled(shifted(firsts, last), factor) == shifted(scaled(firsts, factor), last * factor)
   }
 }
@@ -76,8 +68,6 @@ proof fn rescale_within(estimate: Int, truth: Int, tolerance: Fraction, factor: 
   require factor >= 1
   claim is_within(estimate * factor, truth * factor, tolerance)
     == is_within(estimate, truth, tolerance)
-
-  cases estimate >= truth
 }
 
 proof fn rescale_hits(all: [Int], truth: Int, tolerance: Fraction, factor: Int) {
