@@ -31,6 +31,13 @@ pub spec fn all_plots(types: [ForestType]) -> [Plot] {
 pub data Columns { plot: Int, type_name: Int, volume: Int, cost: Int }
 
 pub fn Columns.of(plots: Sheet) -> Columns {
+  claim if succeeds {
+    plots.has_heading(result.plot, "plot")
+      and plots.has_heading(result.type_name, "type")
+      and plots.has_heading(result.volume, "volume")
+      and plots.has_heading(result.cost, "cost")
+  }
+
   Columns {
     plot: plots.column("plot"),
     type_name: plots.column("type"),

@@ -129,6 +129,9 @@ fn main() -> u8 {
   claim (result == 1) == (run returned none)
   claim if run returned some(_) { result == 0 }
 
+  // The only other way to exit with 0 is from the command line, as with --help.
+  claim if result == 0 { run returned some(_) or cli.report called }
+
   options = cli.read<Options>("rehearse") catch e { return cli.report(e) }
   chosen = run(options) catch failure {
     return match failure {

@@ -36,6 +36,9 @@ pub fn parse_all(text: Str, forest: Forest) -> List<Plan> {
       and every i, row in file.rows { result[i].is_read_from(row, names, forest) }
   }
 
+  // The plan that's chosen can't be taken for another of the same name.
+  claim if succeeds { result.all_distinct(proposal => proposal.name) }
+
   plans = Sheet.parse(text)
   headings = plans.headings()
   if headings[0].key != "plan" {

@@ -60,12 +60,14 @@ pub fn Sheet.headings(self) -> List<Name> {
   @header.cells.map(cell => Name.of(cell))
 }
 
+pub spec fn Sheet.has_heading(self, column: Int, name: Str) -> Bool {
+  0 <= column < @header.cells.size
+    and unicode.name_key(@header.cells[column]) == unicode.name_key(name)
+}
+
 // The position of the one column with this name.
 pub fn Sheet.column(self, name: Str) -> Int {
-  claim if succeeds {
-    0 <= result < @header.cells.size
-      and unicode.name_key(@header.cells[result]) == unicode.name_key(name)
-  }
+  claim if succeeds { @has_heading(result, name) }
 
   keys = @header.cells.map(cell => unicode.name_key(cell))
   key = unicode.name_key(name)
