@@ -18,6 +18,9 @@
 4. A plan that skips a forest type is refused.
 5. The chosen plan meets the requested accuracy.
 6. No plan that meets it is cheaper than the chosen one, and if any plan meets it, one is chosen.
+7. Each row of the plots counts once, under its own type, and a repeated plot is a mistake.
+8. A plan's cost is the average walking cost of its samples.
+9. Every count and extreme that's printed for a plan is that of its own samples.
 
 ## Other rules that a user would notice
 - An estimate that's off by exactly the tolerance is within it, and a plan that reaches exactly the

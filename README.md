@@ -72,19 +72,55 @@ prints. `slow/sizes.py tmp/rehearse` measures these rows on your machine.
 
 ## What's proved
 
-For every forest and plan, whenever the count finishes:
+The proofs start from the files' cells and the two percentages as fractions, and end at the exact
+numbers that are handed over to be printed. They hold for every forest and plan, whenever the files
+are accepted and the count finishes.
+
+**Reading**
+- Each row of the plots counts exactly once, under its own type, with the volume and the cost that
+  are written in it. A file that repeats a plot's name is never accepted.
+- Each row of the plans gives one plan, with a name of its own, which takes from each type what's
+  written under that type's name.
+
+**Each plan**
+- It's refused just when it skips a type, or wants more plots than a type has.
 - No plot appears twice in a sample, and every possible sample is counted once, under its own
   unrounded estimate.
-- The mean of a plan's estimates is exactly the true volume.
-- A plan is refused just when it skips a type, or wants more plots than a type has.
-- The share of a plan's samples that are within tolerance is exact.
-- Given the plans' costs and shares, the chosen plan meets the requested accuracy, no plan that
-  meets it costs less, and one is chosen if any meets it.
+- The mean of its estimates is exactly the true volume.
+- Its cost is the average walking cost of its samples.
+- The counts of too low, within tolerance and too high are exact, and add up to all its samples.
+- The lowest and the highest estimate are those of real samples, and no sample is beyond them.
+- A list of estimates has one row for each estimate that occurs, in rising order, with its exact
+  count.
+- There are at most 20 bands, of one width and with no gaps. Each has the exact count of the samples
+  in it, and together they hold every sample.
+- The variance, whose square root is the standard error, is exact.
+
+**The choice**
+- Every plan that isn't refused reaches the choice, with its own cost and share.
+- The plan that's named is one of them, and is accurate often enough by a count of its own samples.
+- If any plan is accurate often enough then one is named, and no such plan costs less. Of equally
+  cheap ones it's the most accurate, and then the first.
+- Once the report is written, the exit code is 0 if a plan is named, and 1 if none is.
+
+The proofs rely on what Stet's libraries claim, such as for big numbers. Two names are "the same"
+if `unicode.name_key` says so.
+
+## What's checked at run time
+
+Arithmetic overflow and indexes are checked, where they aren't proved safe. The library's greatest
+common divisor isn't proved, so each time that a fraction is reduced, as in adding up a cost or a
+variance, the program checks that its value is kept. A check that fails ends the run with 101.
 
 ## What's only tested
 
-Reading the files and percentages (which includes refusing a plot that's entered twice), passing
-each plan's results to the choice, and printing. So are the average cost, the way ties are broken,
-the counts of too low and too high, the extremes, the standard error, and the table of estimates or
-bands. The tests compare the numbers with a list of every sample on small forests, and check large
-ones against formulas and a plain count. Arithmetic overflow is checked at run time.
+- Splitting the files into rows and cells, and reading the percentages.
+- That good files are accepted, that a number of plots which isn't a number is a mistake, and the
+  wording of mistakes and refusals.
+- Which plans are too large to count, and the exit codes 2 and 3.
+- Whether a spread is listed or banded, and how wide its bands are.
+- Turning the numbers into text: their labels and layout, the rounding, and the square root.
+
+On small forests, the tests compare the whole printed report with one that's worked out from a list
+of every sample. They check large forests against formulas and a plain count. Running out of memory
+was only tried by hand.
