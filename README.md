@@ -68,7 +68,8 @@ exactly the same share of each:
 | 100, 200, 300, 400     | 10, 20, 30, 40      | even    | 6 s   | 24 MB  |
 
 Volumes in coarser units help too. `--every-estimate` needs about 350 bytes for each line that it
-prints. `slow/sizes.py tmp/rehearse` measures these rows on your machine.
+prints. `slow/sizes.py tmp/rehearse` measures these rows on your machine. A busy one took up to
+about half as long again.
 
 ## What's proved
 
