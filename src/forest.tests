@@ -117,3 +117,10 @@ test "each row counts once under its own type, unless a plot is repeated" (rows:
 test "plots that differ only in their names both count" {
   expect shown(Forest.parse("plot,type,volume,cost\na,oak,5,1\nb,oak,5,1")) == ["oak: a 5 1, b 5 1"]
 }
+
+test "a plot can't be entered twice under names that look the same" {
+  // A pasted file's byte-order mark, a zero-width space, a no-break space and a doubled space.
+  again = each("\u{feff}N 1", "N 1\u{200b}", "N\u{a0}1", "N  1")
+  expect mistake_in_rows("N 1,oak,5,1\n{again},oak,5,1")
+    == "3: plot \"{again}\" is already on line 2"
+}
