@@ -31,8 +31,9 @@
   to the nearest hundredth.
 - `--tolerance` and `--confidence` are required, and need their % sign. Only the tolerance may be
   over 100%.
-- Names of plots, types, plans and columns ignore case and surrounding space. No two plots may share
-  a name, even in different types, and no two plans.
+- Names of plots, types, plans and columns ignore case, surrounding space and invisible characters.
+  Any run of spaces between words counts as one. No two plots may share a name, even in different
+  types, and no two plans. Letters that only look alike, such as a Latin and a Cyrillic a, differ.
 - The plots' columns may come in any order, and other columns are ignored. Empty rows are skipped.
 - Volumes and costs are 0 or more. A cost may have decimal places.
 - The plans' first column is `plan`. A type with no column, an empty cell or a 0 is skipped, so the

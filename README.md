@@ -104,8 +104,8 @@ are accepted and the count finishes.
   cheap ones it's the most accurate, and then the first.
 - Once the report is written, the exit code is 0 if a plan is named, and 1 if none is.
 
-The proofs rely on what Stet's libraries claim, such as for big numbers. Two names are "the same"
-if `unicode.name_key` says so.
+The proofs rely on what Stet's libraries claim, such as for big numbers. Which spellings count as
+the same name is only tested.
 
 ## What's checked at run time
 

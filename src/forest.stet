@@ -97,15 +97,15 @@ fn read_plots(plots: Sheet, columns: Columns) -> List<Plot> {
 }
 
 fn read_plot(row: Row, take name: Name, columns: Columns) -> Plot {
-  type_name = row.cells[columns.type_name]
-  if type_name.is_empty() { fail row.mistake("the plot has no forest type") }
+  type_name = Name.of(row.cells[columns.type_name])
+  if type_name.key.is_empty() { fail row.mistake("the plot has no forest type") }
 
   volume = row.whole_number(columns.volume, "the volume")
   cost_text = row.cells[columns.cost]
   cost = Fraction.parse(cost_text)
     else fail row.mistake("the cost must be a number such as 12 or 7.5, but is \"{cost_text}\"")
 
-  Plot { name, type_name: Name.of(type_name), volume, cost }
+  Plot { name, type_name, volume, cost }
 }
 
 // Groups the plots by type. Types keep the order and the spelling that they first appear in.

@@ -13,14 +13,26 @@ pub data Sheet { header: Row, rows: List<Row> }
 
 pub data Mistake { line: Int, message: Text }
 
-// Two names are the same if they have the same key, which ignores case.
+// Two names are the same if they have the same key.
 pub type Name { pub readonly typed: Text, pub readonly key: Text }
-  claim @key == unicode.name_key(@typed)
+  claim @key == key_of(@typed)
 
 pub fn Name.of(typed: Str) -> Name {
   claim result.typed == typed
 
-  Name { typed, key: unicode.name_key(typed) }
+  Name { typed, key: key_of(typed) }
+}
+
+// Leaves out case, and what can't be seen in a spreadsheet: invisible characters, and which or how
+// many spaces are between two words.
+fn key_of(typed: Str) -> Text {
+  var visible = ""
+  for c in typed.chars {
+    is_invisible = unicode.is_default_ignorable(c) or c.is_unsafe_to_print()
+    if c.is_space() or not is_invisible { visible.push_char(c) }
+  }
+
+  unicode.name_key(unicode.words(visible).join(" "))
 }
 
 pub fn Sheet.parse(text: Str) -> Sheet {
@@ -61,16 +73,15 @@ pub fn Sheet.headings(self) -> List<Name> {
 }
 
 pub spec fn Sheet.has_heading(self, column: Int, name: Str) -> Bool {
-  0 <= column < @header.cells.size
-    and unicode.name_key(@header.cells[column]) == unicode.name_key(name)
+  0 <= column < @header.cells.size and key_of(@header.cells[column]) == key_of(name)
 }
 
 // The position of the one column with this name.
 pub fn Sheet.column(self, name: Str) -> Int {
   claim if succeeds { @has_heading(result, name) }
 
-  keys = @header.cells.map(cell => unicode.name_key(cell))
-  key = unicode.name_key(name)
+  keys = @header.cells.map(cell => key_of(cell))
+  key = key_of(name)
   if keys.count(other => other == key) > 1 {
     fail @header.mistake("two columns are called \"{name}\"")
   }
@@ -95,7 +106,7 @@ pub fn Sheet.names(self, column: Int, kind: Str) -> List<Name> {
     invariant every name in names { lines.has(name.key) }
 
     name = Name.of(row.cells[column])
-    if name.typed.is_empty() { fail row.mistake("the {kind} has no name") }
+    if name.key.is_empty() { fail row.mistake("the {kind} has no name") }
 
     if lines.get(name.key) is some(line) {
       fail row.mistake("{kind} \"{name.typed}\" is already on line {line}")
