@@ -1,0 +1,40 @@
+#!/usr/bin/env python3
+"""Checks that the order of a forest's types makes little difference to the built program, $PROGRAM."""
+import os
+import random
+import resource
+import subprocess
+
+
+def seconds_and_report(forest):
+    """Returns one run's processor time, and its report without the line that lists the types."""
+    with open("plots.csv", "w") as plots:
+        print("plot,type,volume,cost", file=plots)
+        for name, volumes, _ in forest:
+            for i, volume in enumerate(volumes):
+                print(f"{name}-{i},{name},{volume},1", file=plots)
+    with open("plans.csv", "w") as plans:
+        print("plan", *(name for name, _, _ in forest), sep=",", file=plans)
+        print("A", *(take for _, _, take in forest), sep=",", file=plans)
+
+    command = [os.environ["PROGRAM"], "plots.csv", "plans.csv", "-t", "5%", "-c", "0%"]
+    before = resource.getrusage(resource.RUSAGE_CHILDREN).ru_utime
+    output = subprocess.run(command, check=True, capture_output=True, text=True).stdout
+    seconds = resource.getrusage(resource.RUSAGE_CHILDREN).ru_utime - before
+    return seconds, [line for line in output.splitlines() if not line.startswith("Plan A")]
+
+
+def check_orders(sizes, takes):
+    rng = random.Random(1)
+    forest = [
+        (f"t{i}", [rng.randint(100, 280) for _ in range(size)], take)
+        for i, (size, take) in enumerate(zip(sizes, takes))
+    ]
+    orders = [forest, forest[::-1]]
+    times, reports = zip(*map(seconds_and_report, orders))
+    print(sizes, [f"{seconds:.2f} s" for seconds in times])
+    assert all(report == reports[0] for report in reports)
+    assert max(times) <= 3 * min(times) + 0.2
+
+
+check_orders([83, 61, 47, 5, 7, 6, 4], [12, 9, 7, 3, 4, 4, 3])
