@@ -30,7 +30,7 @@ def check_orders(sizes, takes):
         (f"t{i}", [rng.randint(100, 280) for _ in range(size)], take)
         for i, (size, take) in enumerate(zip(sizes, takes))
     ]
-    orders = [forest, forest[::-1]]
+    orders = [forest, forest[::-1]] + [rng.sample(forest, len(forest)) for _ in range(2)]
     times, reports = zip(*map(seconds_and_report, orders))
     print(sizes, [f"{seconds:.2f} s" for seconds in times])
     assert all(report == reports[0] for report in reports)
@@ -38,3 +38,4 @@ def check_orders(sizes, takes):
 
 
 check_orders([83, 61, 47, 5, 7, 6, 4], [12, 9, 7, 3, 4, 4, 3])
+check_orders([83, 61, 47] + [5, 1, 4, 2, 1, 7, 3] * 2, [12, 9, 7] + [3, 1, 3, 1, 1, 4, 2] * 2)
