@@ -1,6 +1,7 @@
-// Shares the forest's types between two halves, so that the halves' tallies are short. Any sharing
-// gives the same answers, so this only affects time and memory.
-import ./tally { Entry, Tally }
+// Combines the forest's types into two halves, so that the halves' tallies are short. Any sharing
+// and any order give the same answers, so these only affect time and memory.
+import ./samples { all_sums, are_halves }
+import ./tally { Entry, Tally, has_no_zero, is_rising, listed }
 
 // The rough shape of a tally: its totals are multiples of `step` that lie within `span`.
 data Shape { size: F64, span: F64, step: tally.Total }
@@ -8,23 +9,45 @@ data Shape { size: F64, span: F64, step: tally.Total }
 // Every sharing of this many of the longest tallies is tried. The rest go to each half in turn.
 const most_searched = 12
 
-// Says for each tally whether it goes in the left half.
-pub fn choose(tallies: [Tally]) -> List<Bool> {
-  claim result.size == tallies.size
+// A sample from each half is a sample from each of the tallies.
+pub fn of(tallies: [Tally]) -> (Tally, Tally) {
+  proved require every each_tally in tallies { has_no_zero(each_tally) }
+  claim are_halves(listed(result.0), listed(result.1), all_sums(tallies.map(t => listed(t))))
+  claim is_rising(result.0) and is_rising(result.1)
+  claim has_no_zero(result.0) and has_no_zero(result.1)
 
-  shapes = tallies.map(each_tally => shape_of(each_tally))
-  longest_first = List
-    .filled_by(shapes.size, at => at)
-    .sorted_by(at => (-shapes[at].size, shapes[at].span, shapes[at].step))
-  ranked = longest_first.map(at => shapes[at])
-  patterns = List.filled_by(1 << min(ranked.size, most_searched), pattern => pattern)
-  best = patterns.min_by(pattern => combined_size(ranked, pattern)) else panic("0 is a pattern")
+  // Short tallies go last, or they'd lengthen one that still has to be multiplied by a long one.
+  ranked = tallies.sorted_by(each_tally => shape_of(each_tally).longest_first())
+  pattern = best_pattern(ranked.map(each_tally => shape_of(each_tally)))
 
-  var goes_left = List.filled(tallies.size, false)
-  for rank, at in longest_first { goes_left[at] = is_left(best, rank) }
+  spec lists = ranked.map(t => listed(t))
+  var left = tally.of_empty_sample(), right = tally.of_empty_sample()
+  for rank, next in ranked {
+    invariant are_halves(listed(left), listed(right), all_sums(lists[..rank]))
 
-  goes_left
+    spec old_left = listed(left)
+    spec old_right = listed(right)
+    spec so_far = all_sums(lists[..rank])
+    if is_left(pattern, rank) {
+      left = tally.combine(left, next)
+      proof samples.add_to_half(old_right, old_left, so_far, listed(next), listed(left))
+    } else {
+      right = tally.combine(right, next)
+      proof samples.add_to_half(old_left, old_right, so_far, listed(next), listed(right))
+    }
+  }
+
+  proof permutation_map(ranked, tallies, t => listed(t))
+  proof samples.reorder_lists(lists, tallies.map(t => listed(t)))
+  (left, right)
 }
+
+fn best_pattern(ranked: [Shape]) -> Int {
+  patterns = List.filled_by(1 << min(ranked.size, most_searched), pattern => pattern)
+  patterns.min_by(pattern => combined_size(ranked, pattern)) else panic("0 is a pattern")
+}
+
+fn Shape.longest_first(self) -> (F64, F64, Int) { (-@size, @span, @step) }
 
 fn is_left(pattern: Int, rank: Size) -> Bool {
   if rank < most_searched { ((pattern >> rank) & 1) == 1 } else { rank % 2 == 1 }

@@ -1,23 +1,29 @@
+import ./fraction
+
 fn multiples_of(step: Int) -> Tally {
   tally.of_samples(List.filled_by(50, i => tally.Total(i * step)), 1)
 }
 
+// The number of entries in each half.
+fn sizes(tallies: [Tally]) -> List<Int> {
+  (left, right) = of(tallies)
+  [Int(left.size), Int(right.size)].sorted()
+}
+
 test "tallies whose totals line up go in the same half" {
-  sides = choose([multiples_of(1000), multiples_of(1001), multiples_of(1001), multiples_of(2000)])
-  expect sides == [false, true, true, false]
+  tallies = [multiples_of(1000), multiples_of(1001), multiples_of(1001), multiples_of(2000)]
+  expect sizes(tallies) == [99, 148]
 }
 
 test "there can be more types than are searched" {
-  expect choose(List.filled(70, multiples_of(1))).size == 70
+  (left, right) = of(List.filled(70, multiples_of(1)))
+  expect tally.sample_count(left).mul(tally.sample_count(right)) == fraction.natural(50).pow(70)
 }
 
 test "large types are kept apart even if they come after a dozen small ones" {
   single = tally.of_samples([7], 1)
-  sides = choose(
-    List.filled(12, single)
-      + [multiples_of(1000), single, multiples_of(1031), single, multiples_of(1723)]
-  )
-  expect not (sides[12] == sides[14] and sides[14] == sides[16])
+  large = [multiples_of(1000), single, multiples_of(1031), single, multiples_of(1723)]
+  expect sizes(List.filled(12, single) + large) == [50, 2500]
 }
 
 // A tally of `size` totals that are `step` apart, and where its type comes when they're reordered.
@@ -25,17 +31,10 @@ data Sketch { size: SketchSize, step: Step, place: u8 }
 type SketchSize = Int where 1 <= it <= 6
 type Step = Int where 1 <= it <= 200
 
-// The number of entries in each half.
 fn half_sizes(sketches: [Sketch]) -> List<Int> {
-  tallies = sketches.map(
-    sketch => tally.of_samples(List.filled_by(sketch.size, i => tally.Total(i * sketch.step)), 1)
-  )
-  var halves = List.filled(2, tally.of_empty_sample())
-  for at, goes_left in choose(tallies) {
-    halves[Int(goes_left)] = tally.combine(halves[Int(goes_left)], tallies[at])
-  }
-
-  halves.map(half => Int(half.size)).sorted()
+  sizes(sketches.map(sketch => {
+    tally.of_samples(List.filled_by(sketch.size, i => tally.Total(i * sketch.step)), 1)
+  }))
 }
 
 test "the order of the types doesn't change the size of the halves" (

@@ -56,28 +56,8 @@ pub fn Spread.of(forest: Forest, takes: [Take]) -> Spread {
   if not totals_fit(forest.types, scale) { fail TooLarge {} }
 
   tallies = List.filled_by(takes.size, i => type_tally(forest.types[i], takes[i], scale))
-  goes_left = halves.choose(tallies)
-  var left = tally.of_empty_sample(), right = tally.of_empty_sample()
-  for i, next in tallies {
-    invariant samples.are_halves(
-      listed(left),
-      listed(right),
-      samples.estimates(forest.types, takes, scale, i),
-    )
-
-    spec old_left = listed(left)
-    spec old_right = listed(right)
-    spec so_far = samples.estimates(forest.types, takes, scale, i)
-    spec added = samples.type_estimates(forest.types[i].volumes(), takes[i], scale)
-    if goes_left[i] {
-      left = tally.combine(left, next)
-      proof samples.add_to_half(old_right, old_left, so_far, listed(next), added, listed(left))
-    } else {
-      right = tally.combine(right, next)
-      proof samples.add_to_half(old_left, old_right, so_far, listed(next), added, listed(right))
-    }
-  }
-
+  proof samples.estimates_are_all_sums(forest.types, takes, scale, tallies.map(t => listed(t)))
+  var (left, right) = halves.of(tallies)
   if left.size < right.size { swap(edit left, edit right) }
 
   Spread { scale, longer: left, shorter: right }

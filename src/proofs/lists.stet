@@ -80,25 +80,97 @@ pub spec fn are_halves(one: [Int], other: [Int], whole: [Int]) -> Bool {
 }
 
 // Adding a type to one half adds it to the whole.
-pub proof fn add_to_half(
-  kept: [Int],
-  half: [Int],
-  whole: [Int],
-  added: [Int],
-  reordered: [Int],
-  grown: [Int],
-) {
-  require are_halves(kept, half, whole),
-    is_permutation(added, reordered),
-    is_permutation(grown, sums(half, added))
-  claim are_halves(kept, grown, sums(whole, reordered))
+pub proof fn add_to_half(kept: [Int], half: [Int], whole: [Int], added: [Int], grown: [Int]) {
+  require are_halves(kept, half, whole), is_permutation(grown, sums(half, added))
+  claim are_halves(kept, grown, sums(whole, added))
 
   reorder_seconds(kept, grown, sums(half, added))
   sums_associate(kept, half, added)
   sums_commute(sums(kept, half), added)
   reorder_seconds(added, sums(kept, half), whole)
   sums_commute(added, whole)
-  permutation_transitive(sums(kept, grown), sums(whole, added), sums(whole, reordered))
+}
+
+// One number from each list, added up in every way.
+pub spec fn all_sums(lists: [List<Int>]) -> [Int] {
+  decreases lists.size
+
+  last = lists.last() else return [0]
+  sums(all_sums(lists[..lists.size - 1]), last)
+}
+
+proof fn reorder_both(firsts: [Int], seconds: [Int], other_firsts: [Int], other_seconds: [Int]) {
+  require is_permutation(firsts, other_firsts), is_permutation(seconds, other_seconds)
+  claim is_permutation(sums(firsts, seconds), sums(other_firsts, other_seconds))
+
+  reorder_seconds(firsts, seconds, other_seconds)
+  sums_commute(firsts, other_seconds)
+  reorder_seconds(other_seconds, firsts, other_firsts)
+  sums_commute(other_seconds, other_firsts)
+}
+
+// Any of the lists can be added last.
+proof fn move_to_end(before: [List<Int>], moved: List<Int>, after: [List<Int>]) {
+  decreases after.size
+  claim is_permutation(all_sums(before + [moved] + after), sums(all_sums(before + after), moved))
+
+  if after.last() is some(last) {
+    spec others = after[..after.size - 1]
+    spec rest = all_sums(before + others)
+    move_to_end(before, moved, others)
+    prove all_sums(before + [moved] + after) == sums(all_sums(before + [moved] + others), last)
+    prove all_sums(before + after) == sums(rest, last)
+    reorder_both(all_sums(before + [moved] + others), last, sums(rest, moved), last)
+    sums_associate(rest, moved, last)
+    sums_commute(moved, last)
+    reorder_seconds(rest, sums(moved, last), sums(last, moved))
+    sums_associate(rest, last, moved)
+  }
+}
+
+pub proof fn reorder_lists(lists: [List<Int>], reordered: [List<Int>]) {
+  require is_permutation(lists, reordered)
+  decreases lists.size
+  claim is_permutation(all_sums(lists), all_sums(reordered))
+
+  if lists.last() is some(last) {
+    prove reordered.has(last)
+    if reordered.find_where(list => list == last) is some(at) {
+      spec others = lists[..lists.size - 1]
+      spec rest = reordered[..at] + reordered[at + 1..]
+      prove reordered == reordered[..at] + [last] + reordered[at + 1..]
+      prove lists == others + [last]
+      reorder_lists(others, rest)
+      reorder_both(all_sums(others), last, all_sums(rest), last)
+      move_to_end(reordered[..at], last, reordered[at + 1..])
+    }
+  }
+}
+
+pub proof fn estimates_are_all_sums(
+  types: [ForestType],
+  takes: [Int],
+  scale: Int,
+  lists: [List<Int>],
+) {
+  require lists.size <= types.size, lists.size <= takes.size
+  require every i in 0..lists.size {
+    is_permutation(lists[i], type_estimates(types[i].volumes(), takes[i], scale))
+  }
+
+  decreases lists.size
+  claim is_permutation(all_sums(lists), estimates(types, takes, scale, lists.size))
+
+  spec last = lists.size - 1
+  if last >= 0 {
+    estimates_are_all_sums(types, takes, scale, lists[..last])
+    reorder_both(
+      all_sums(lists[..last]),
+      lists[last],
+      estimates(types, takes, scale, last),
+      type_estimates(types[last].volumes(), takes[last], scale),
+    )
+  }
 }
 
 // Weighting each plot's volume weights each sample's total.
