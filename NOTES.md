@@ -38,6 +38,8 @@
 - Volumes and costs are 0 or more. A cost may have decimal places.
 - The plans' first column is `plan`. A type with no column, an empty cell or a 0 is skipped, so the
   plan is refused. A column for a type that no plot has is a mistake in the file.
-- Estimates are counted as 63-bit multiples of one common fraction. If a plan's might not fit, the
-  run stops with exit code 2 and chooses nothing, since that plan could have been the cheapest.
+- Estimates are counted as 63-bit multiples of 1/d, where d is the least common denominator of the
+  factors that the types are scaled up by. A plan is too large if the forest's volume wouldn't fit
+  with every plot 1 more than its type's largest. The run then stops with exit code 2 and chooses
+  nothing, since that plan could have been the cheapest.
 - Bands have a width of 1, 2 or 5 times a power of ten, and there are at most 20.

@@ -96,8 +96,9 @@ fn common_scale(types: [ForestType], takes: [Take]) -> Scale {
 fn totals_fit(types: [ForestType], scale: Scale) -> Bool {
   var highest = Nat.zero()
   for forest_type in types {
-    largest = natural(forest_type.plots.max_by(plot => plot.volume)?.volume else 0).add(natural(1))
-    highest = highest.add(largest.mul(natural(forest_type.plots.size)))
+    largest = forest_type.plots.max_by(plot => plot.volume) else panic("a type has a plot")
+    ceiling = natural(largest.volume).add(natural(1))
+    highest = highest.add(ceiling.mul(natural(forest_type.plots.size)))
   }
 
   highest.mul(natural(scale)).compare(natural(Int.max_value())) <= 0

@@ -71,6 +71,42 @@ test "totals that don't fit are refused, and the largest that fit are exact" {
   ) fails TooLarge {}
 }
 
+// A type of `plots` plots, of which all but one are bare.
+data Lopsided { plots: FewPlots, choice: u8, digits: u8, shift: Shift }
+type FewPlots = Int where 1 <= it <= 7
+type Shift = Int where 48 <= it <= 55
+type Lopsideds = List<Lopsided> where 1 <= it.size <= 4
+
+fn Lopsided.volume(self) -> Int { Int(@digits) << @shift }
+
+fn Lopsided.wanted(self) -> Take { 1 + Int(@choice) % @plots }
+
+test "near the limit, a plan is counted exactly or is too large, as NOTES.md says" (
+  types: Lopsideds,
+) {
+  forest = forest_with(types.map(group => List.filled(group.plots - 1, 0) + [group.volume()]))
+  takes = types.map(group => group.wanted())
+  var parts = 1
+  while types.any(group => group.plots * parts % group.wanted() != 0) { parts += 1 }
+
+  var ceiling: i128 = 0, highest: i128 = 0
+  for group in types {
+    ceiling += (i128(group.volume()) + 1) * group.plots * parts
+    highest += i128(group.volume()) * group.plots * parts / group.wanted()
+  }
+
+  if ceiling > Int.max_value() {
+    expect Spread.of(forest, takes) fails TooLarge {}
+    return
+  }
+
+  spread = Spread.of(forest, takes)
+  expect spread.highest()
+    == Fraction { numerator: natural(Int(highest)), denominator: natural(parts) }
+  expect spread.mean().exact_text() == "{types.sum(group => group.volume())}"
+  expect spread.bands().size <= 20
+}
+
 fn percent(number: Int) -> Fraction {
   Fraction { numerator: natural(number), denominator: natural(100) }
 }
