@@ -40,6 +40,7 @@ test "a mistake in the header is explained" {
 
 test "a mistake in a row is explained" {
   expect mistake_in_rows("a,oak,1") == "2: expected 4 cells, but found 3"
+  expect mistake_in_rows("a,oak,1,250,3") == "2: expected 4 cells, but found 5"
   expect mistake_in_rows(",oak,1,1") == "2: the plot has no name"
   expect mistake_in_rows("a,,1,1") == "2: the plot has no forest type"
   expect mistake_in_rows("a,oak,9223372036854775808,1") == "2: the volume is too large"
