@@ -16,11 +16,15 @@ pub fn Fraction.whole(take number: Nat) -> Fraction {
   Fraction { numerator: number, denominator: natural(1) }
 }
 
-// The numerator is the text's digits, and each one after the point makes it worth a tenth as much.
+// The text is just digits, with at most one point. They're the numerator, and each one after the
+// point makes it worth a tenth as much.
 pub spec fn Fraction.is_written_as(self, text: [u8]) -> Bool {
   point = text.find_where(byte => byte == '.') else text.size
   decimals = text[min(point + 1, text.size)..]
-  @numerator.value() == value_of_digits(text[..point] + decimals, 10)
+  digits = text[..point] + decimals
+  digits.size > 0
+    and (every digit in digits { '0' <= digit <= '9' })
+    and @numerator.value() == value_of_digits(digits, 10)
     and @denominator.value() == big.power(10, decimals.size)
 }
 

@@ -11,6 +11,14 @@ pub Percent is FromText {
   misfit = "must be a percentage, such as 10% or 97.5%"
 
   fn read(text: Str) -> Percent? {
+    // The share is a hundredth of the number that's written before the sign.
+    claim if result is some(percent) {
+      percent.typed == text and text.strip_suffix("%") is some(written) and any number: Fraction {
+        number.is_written_as(written)
+          and percent.share.is_ratio(number.numerator.value(), 100 * number.denominator.value())
+      }
+    }
+
     number = try Fraction.parse(try text.strip_suffix("%"))
     Percent {
       typed: text,

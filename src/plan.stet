@@ -22,10 +22,12 @@ pub spec fn Plan.is_read_from(self, row: Row, headings: [Name], forest: Forest) 
 spec fn is_take(wanted: Int, row: Row, headings: [Name], type_name: Name) -> Bool {
   (wanted == 0 or any column in 1..headings.size { headings[column].key == type_name.key })
     and every column in 1..headings.size {
-      if headings[column].key == type_name.key {
-        wanted == (row.cell(column).parse_digits(10) else 0)
-      }
+      if headings[column].key == type_name.key { is_written(wanted, row.cell(column)) }
     }
+}
+
+spec fn is_written(wanted: Int, cell: [u8]) -> Bool {
+  if cell.size == 0 { wanted == 0 } else { cell.parse_digits(10) == wanted }
 }
 
 // Reads CSV whose first column names the plans, and whose others are named after forest types.
@@ -94,7 +96,7 @@ fn type_columns(header: Row, headings: [Name], forest: Forest) -> List<Int?> {
 fn takes_in(row: Row, columns: [Int?]) -> List<Take> {
   claim if succeeds {
     result.size == columns.size and every i in 0..columns.size {
-      result[i] == if columns[i] is some(at) { row.cell(at).parse_digits(10) else 0 } else { 0 }
+      if columns[i] is some(at) { is_written(result[i], row.cell(at)) } else { result[i] == 0 }
     }
   }
 
