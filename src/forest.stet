@@ -22,6 +22,8 @@ pub type Forest { pub readonly types: List<ForestType> }
     every plot in forest_type.plots { plot.type_name.key == forest_type.name.key }
   }
   claim @types.all_distinct(forest_type => forest_type.name.key)
+  // A type with no plots would have every plan refused.
+  claim every forest_type in @types { forest_type.plots.size > 0 }
 
 pub spec fn all_plots(types: [ForestType]) -> [Plot] {
   types.flat_map(forest_type => forest_type.plots)

@@ -101,6 +101,23 @@ fn run(options: Options) -> Candidate? {
     }
   }
 
+  // The forest and the plans are those in the files that the command line names.
+  claim before Forest.parse(text) { read(options.plots) returned text }
+  claim before plan.parse_all(text, given) {
+    read(options.plans) returned text and Forest.parse(_) returned given
+  }
+
+  // The plans reach the choice in the order of their file, which settles the last kind of tie.
+  claim before report.closing(named) {
+    any plan.parse_all(_, forest_read) returned plans_read {
+      any rehearsal.choose(offered, confidence) returned winner {
+        are_candidates(offered, plans_read, forest_read, options.tolerance.share)
+          and confidence == options.confidence.share
+          and winner == named
+      }
+    }
+  }
+
   claim if succeeds {
     any report.closing(named) returned _ { named == result }
   }

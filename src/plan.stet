@@ -1,5 +1,5 @@
 // The plans that the team proposes, and which of them can be used.
-import ./forest { Forest }
+import ./forest { Forest, ForestType }
 import ./sheet { Name, Row, Sheet }
 
 pub type Take = Int where it >= 0
@@ -10,6 +10,16 @@ pub data Plan { name: Text, takes: List<Take> }
 pub type Refusal =
   | skips(type_name: Text)
   | too_few_plots(type_name: Text, wanted: Int, available: Int)
+
+spec fn Refusal.is_true_of(self, forest_type: ForestType, taken: Int) -> Bool {
+  match self {
+    :skips(name) => name == forest_type.name.typed and taken == 0
+    :too_few_plots(name, wanted, available) => name == forest_type.name.typed
+      and wanted == taken
+      and available == forest_type.plots.size
+      and wanted > available
+  }
+}
 
 // The plan has the row's name. It takes from each type what's written under that type's name, and
 // nothing from a type that has no column.
@@ -119,6 +129,11 @@ pub fn Plan.refusal(self, forest: Forest) -> Refusal? {
   // A plan is refused just when it skips a forest type, or would have to take some plot twice.
   claim (result is none)
     == every i, forest_type in forest.types { 1 <= @takes[i] <= forest_type.plots.size }
+
+  // The reason that's given is true of the type that it names.
+  claim if result is some(reason) {
+    any i, forest_type in forest.types { reason.is_true_of(forest_type, @takes[i]) }
+  }
 
   for i, forest_type in forest.types {
     wanted = @takes[i]
