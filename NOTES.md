@@ -10,6 +10,11 @@
 - **Does a refused plan stop the run?** It's taken not to. The report says why the plan is refused,
   and the other plans are still compared.
 - **What is the tolerance measured in?** It's taken to be a percentage of the true volume.
+- **How large a forest must it handle, and what should happen beyond that?** The spec gives no size.
+  The command tries every plan with no limit and no warning, and a plan that exhausts memory ends the
+  run with nothing chosen. Three types of 83, 61 and 47 plots take a second with volumes in the
+  hundreds, but minutes and gigabytes with volumes in the thousands. It could instead warn from its
+  estimate of the tallies' sizes, or stop at a limit that the user sets.
 
 ## Rules that must always hold
 1. No plot appears twice in a sample.

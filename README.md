@@ -34,7 +34,7 @@ estimates are listed, as exact fractions. More are grouped into bands, unless yo
 | 1         | No plan is accurate often enough.                                         |
 | 2         | The input is bad, or a plan's estimates are too large to count exactly.   |
 | 3         | The output couldn't be written.                                           |
-| 101       | A check inside the program failed, which is a bug.                        |
+| 101       | A check inside the program failed, or `--help` couldn't be written.       |
 | 102       | Memory ran out. The report stops at that plan's heading, and chooses none. |
 
 The system may instead kill a run that takes too much memory, which a shell shows as 137.
@@ -73,18 +73,21 @@ about half as long again.
 
 ## What's proved
 
-The proofs start from the files' cells and the two percentages as fractions, and end at the exact
-numbers that are handed over to be printed. They hold for every forest and plan, whenever the files
-are accepted and the count finishes.
+The proofs start from the files' cells and the two percentages as they're typed, and end at the
+exact numbers that are handed over to be printed. They hold for every forest and plan, whenever the
+files are accepted and the count finishes.
 
 **Reading**
 - Each row of the plots counts exactly once, under its own type, with the volume and the cost that
   are written in it. A file that repeats a plot's name is never accepted.
 - Each row of the plans gives one plan, with a name of its own, which takes from each type what's
   written under that type's name.
+- A volume, a cost, a number of plots or a percentage that isn't a plain number is never accepted,
+  except that an empty number of plots is 0. A percentage is a hundredth of the number that's typed.
 
 **Each plan**
-- It's refused just when it skips a type, or wants more plots than a type has.
+- It's refused just when it skips a type, or wants more plots than a type has. The reason is true of
+  the type that it names.
 - No plot appears twice in a sample, and every possible sample is counted once, under its own
   unrounded estimate.
 - The mean of its estimates is exactly the true volume.
@@ -104,8 +107,7 @@ are accepted and the count finishes.
   cheap ones it's the most accurate, and then the first.
 - Once the report is written, the exit code is 0 if a plan is named, and 1 if none is.
 
-The proofs rely on what Stet's libraries claim, such as for big numbers. Which spellings count as
-the same name is only tested.
+The proofs rely on what Stet's libraries claim, such as for big numbers.
 
 ## What's checked at run time
 
@@ -115,12 +117,14 @@ variance, the program checks that its value is kept. A check that fails ends the
 
 ## What's only tested
 
-- Splitting the files into rows and cells, and reading the percentages.
-- That good files are accepted, that a number of plots which isn't a number is a mistake, and the
-  wording of mistakes and refusals.
+- Splitting the files into rows and cells, and the command line into its options.
+- Which spellings count as the same name.
+- That good files and percentages are accepted, and the wording of mistakes and refusals.
 - Which plans are too large to count, and the exit codes 2 and 3.
 - Whether a spread is listed or banded, and how wide its bands are.
-- Turning the numbers into text: their labels and layout, the rounding, and the square root.
+- Turning the numbers into text: their labels and layout, the rounding, and the square root. That
+  includes the report's first two lines, each row's share, and each plan's "yes" or "no".
+- That the order of the types makes little difference to the time.
 
 On small forests, the tests compare the whole printed report with one that's worked out from a list
 of every sample. They check large forests against formulas and a plain count. Running out of memory
