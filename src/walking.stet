@@ -22,6 +22,7 @@ pub fn average_cost(forest: Forest, takes: [Take]) -> Fraction {
     var total = Fraction.whole(natural(0))
     prove is_cost_unit(plots, unit)
     for at, plot in plots {
+      // This is the cost of the type's plots so far.
       invariant total.is_ratio(plot_costs(plots[..at], unit).sum(), unit)
 
       spec earlier = total

@@ -84,11 +84,9 @@ pub proof fn add_to_half(kept: [Int], half: [Int], whole: [Int], added: [Int], g
   require are_halves(kept, half, whole), is_permutation(grown, sums(half, added))
   claim are_halves(kept, grown, sums(whole, added))
 
-  reorder_seconds(kept, grown, sums(half, added))
   sums_associate(kept, half, added)
   sums_commute(sums(kept, half), added)
   reorder_seconds(added, sums(kept, half), whole)
-  sums_commute(added, whole)
 }
 
 // One number from each list, added up in every way.
@@ -103,10 +101,8 @@ proof fn reorder_both(firsts: [Int], seconds: [Int], other_firsts: [Int], other_
   require is_permutation(firsts, other_firsts), is_permutation(seconds, other_seconds)
   claim is_permutation(sums(firsts, seconds), sums(other_firsts, other_seconds))
 
-  reorder_seconds(firsts, seconds, other_seconds)
   sums_commute(firsts, other_seconds)
   reorder_seconds(other_seconds, firsts, other_firsts)
-  sums_commute(other_seconds, other_firsts)
 }
 
 // Any of the lists can be added last.
@@ -118,8 +114,6 @@ proof fn move_to_end(before: [List<Int>], moved: List<Int>, after: [List<Int>]) 
     spec others = after[..after.size - 1]
     spec rest = all_sums(before + others)
     move_to_end(before, moved, others)
-    prove all_sums(before + [moved] + after) == sums(all_sums(before + [moved] + others), last)
-    prove all_sums(before + after) == sums(rest, last)
     reorder_both(all_sums(before + [moved] + others), last, sums(rest, moved), last)
     sums_associate(rest, moved, last)
     sums_commute(moved, last)
@@ -134,12 +128,9 @@ pub proof fn reorder_lists(lists: [List<Int>], reordered: [List<Int>]) {
   claim is_permutation(all_sums(lists), all_sums(reordered))
 
   if lists.last() is some(last) {
-    prove reordered.has(last)
     if reordered.find_where(list => list == last) is some(at) {
       spec others = lists[..lists.size - 1]
       spec rest = reordered[..at] + reordered[at + 1..]
-      prove reordered == reordered[..at] + [last] + reordered[at + 1..]
-      prove lists == others + [last]
       reorder_lists(others, rest)
       reorder_both(all_sums(others), last, all_sums(rest), last)
       move_to_end(reordered[..at], last, reordered[at + 1..])
