@@ -46,15 +46,15 @@ on the number of types, on the fractions that they're scaled up by, and on how w
 range. Each row is for one plan, and a run takes the sum of its plans' times. Even volumes are
 between 100 and 400. Skewed ones average 250, and run from about 20 to 1,700.
 
-| Plots in each type     | Plots taken         | Volumes | Time  | Memory |
-|------------------------|---------------------|---------|-------|--------|
-| 83, 61, 47             | 12, 9, 7            | skewed  | 1 s   | 340 MB |
-| 53, 47, 51, 49         | 7, 9, 11, 13        | even    | 6 s   | 430 MB |
-| 83, 61, 47, 29         | 12, 9, 7, 4         | even    | 10 s  | 390 MB |
-| 83, 61, 47, 29         | 12, 9, 7, 4         | skewed  | 45 s  | 800 MB |
-| 83, 61, 47, 29         | 25, 18, 14, 9       | skewed  | 3 min | 1.8 GB |
-| 41, 52, 63, 37, 47     | 5, 7, 8, 6, 9       | even    | 9 s   | 400 MB |
-| 41, 52, 63, 37, 47, 71 | 7, 9, 11, 13, 8, 17 | even    | 6 min | 7.2 GB |
+| Plots in each type     | Plots taken         | Volumes | Time   | Memory |
+|------------------------|---------------------|---------|--------|--------|
+| 83, 61, 47             | 12, 9, 7            | skewed  | 2 s    | 340 MB |
+| 53, 47, 51, 49         | 7, 9, 11, 13        | even    | 6 s    | 430 MB |
+| 83, 61, 47, 29         | 12, 9, 7, 4         | even    | 11 s   | 390 MB |
+| 83, 61, 47, 29         | 12, 9, 7, 4         | skewed  | 3 min  | 800 MB |
+| 83, 61, 47, 29         | 25, 18, 14, 9       | skewed  | 9 min  | 1.8 GB |
+| 41, 52, 63, 37, 47     | 5, 7, 8, 6, 9       | even    | 25 s   | 410 MB |
+| 41, 52, 63, 37, 47, 71 | 7, 9, 11, 13, 8, 17 | even    | 14 min | 8.5 GB |
 
 Those are the figures to expect of a real forest, whose types are unequal. They aren't limits: more
 types or more widely spread volumes take more, and the command gives no warning before it exhausts
@@ -63,13 +63,13 @@ exactly the same share of each:
 
 | Plots in each type     | Plots taken         | Volumes | Time  | Memory |
 |------------------------|---------------------|---------|-------|--------|
-| 50, 50, 50, 50         | 7, 9, 11, 13        | even    | 0.1 s | 15 MB  |
+| 50, 50, 50, 50         | 7, 9, 11, 13        | even    | 0.2 s | 15 MB  |
 | 84, 60, 48, 28         | 21, 15, 12, 7       | skewed  | 1 s   | 15 MB  |
-| 100, 200, 300, 400     | 10, 20, 30, 40      | even    | 6 s   | 24 MB  |
+| 100, 200, 300, 400     | 10, 20, 30, 40      | even    | 10 s  | 28 MB  |
 
 Volumes in coarser units help too. `--every-estimate` needs about 350 bytes for each line that it
-prints. `slow/sizes.py tmp/rehearse` measures these rows on your machine. A busy one took up to
-about half as long again.
+prints. `slow/sizes.py tmp/rehearse` measures these rows on your machine. Times vary a lot between
+machines, and the slow rows have been up to four times as quick.
 
 ## What's proved
 

@@ -1,7 +1,7 @@
 #!/usr/bin/env python3
 """Prints README.md's table of sizes, for the built program that's given as the argument.
 
-It takes about eleven minutes and 8 GB, and needs Linux for the memory figures.
+It takes up to half an hour and 9 GB, and needs Linux for the memory figures.
 """
 import os
 import random
