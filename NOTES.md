@@ -1,20 +1,7 @@
 # Notes
 
 ## Open questions about the spec
-- **What does a plan cost?** Costs belong to plots, and a plan doesn't say which plots will be drawn.
-  A plan's cost is taken to be the average, over all its samples, of the sum of the plots' walking
-  costs. A team with a hard budget might want the dearest sample instead.
-- **How much of an "exact spread" should be printed?** A real plan can have hundreds of millions of
-  different estimates. Up to 40 are listed one by one. More are grouped into bands, whose counts are
-  still exact, unless the user asks for every estimate.
-- **Does a refused plan stop the run?** It's taken not to. The report says why the plan is refused,
-  and the other plans are still compared.
-- **What is the tolerance measured in?** It's taken to be a percentage of the true volume.
-- **How large a forest must it handle, and what should happen beyond that?** The spec gives no size.
-  The command tries every plan with no limit and no warning, and a plan that exhausts memory ends the
-  run with nothing chosen. Three types of 83, 61 and 47 plots take a second with volumes in the
-  hundreds, but minutes and gigabytes with volumes in the thousands. It could instead warn from its
-  estimate of the tallies' sizes, or stop at a limit that the user sets.
+None.
 
 ## Rules that must always hold
 1. No plot appears twice in a sample.
@@ -26,8 +13,14 @@
 7. Each row of the plots counts once, under its own type, and a repeated plot is a mistake.
 8. A plan's cost is the average walking cost of its samples.
 9. Every count and extreme that's printed for a plan is that of its own samples.
+10. No plan is ever chosen while another, which isn't refused, goes uncounted.
+11. A run that the memory limit lets through prints the same report, whatever the limit is.
+12. A blank column never changes which type a number of plots belongs to.
 
 ## Other rules that a user would notice
+- A refused plan doesn't stop the run. The report says why it's refused, and the other plans are
+  still compared.
+- The tolerance is a percentage of the true volume.
 - An estimate that's off by exactly the tolerance is within it, and a plan that reaches exactly the
   confidence is accurate enough.
 - Of equally cheap plans, the one with more of its samples within tolerance is chosen, and then the
@@ -35,7 +28,7 @@
 - Choices use exact values. Printed shares are rounded down, and printed costs and standard errors
   to the nearest hundredth.
 - `--tolerance` and `--confidence` are required, and need their % sign. Only the tolerance may be
-  over 100%.
+  over 100%. An option that's repeated takes its last value.
 - Names of plots, types, plans and columns ignore case, surrounding space and invisible characters.
   Any run of spaces between words counts as one. No two plots may share a name, even in different
   types, and no two plans. Letters that only look alike, such as a Latin and a Cyrillic a, differ.
@@ -43,8 +36,17 @@
 - Volumes and costs are 0 or more. A cost may have decimal places.
 - The plans' first column is `plan`. A type with no column, an empty cell or a 0 is skipped, so the
   plan is refused. A column for a type that no plot has is a mistake in the file.
+- A column of the plans whose heading and cells are all blank is ignored, even before `plan`. A cell
+  is blank if nothing in it can be seen. Something under a blank heading is a mistake, on the first
+  line that has one.
 - Estimates are counted as 63-bit multiples of 1/d, where d is the least common denominator of the
   factors that the types are scaled up by. A plan is too large if the forest's volume wouldn't fit
-  with every plot 1 more than its type's largest. The run then stops with exit code 2 and chooses
-  nothing, since that plan could have been the cheapest.
-- Bands have a width of 1, 2 or 5 times a power of ten, and there are at most 20.
+  with every plot 1 more than its type's largest.
+- A plan is also too large if its forecast, rounded up to a whole MB, is over the memory limit. One
+  that's exactly at the limit runs. `MB` and `GB` are in capitals, and the limit is shown as typed.
+- If any plan is too large, nothing is counted or printed, since that plan could have been the
+  cheapest. Standard error has a line for each, in the file's order, and then one that says what
+  helps. The line for a plan that can't be counted exactly has no forecast and no limit.
+- Mistakes in the files are reported before sizes, and a refused plan is never too large.
+- More than 40 different estimates are grouped into bands, whose counts are exact, unless the user
+  asks for every estimate. Bands have a width of 1, 2 or 5 times a power of ten, and there are at most 20.
