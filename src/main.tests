@@ -81,6 +81,33 @@ test "bad input exits with 2" with scenarios {
   })
 }
 
+test "blank columns in the plans are ignored" with scenarios {
+  (plain, saved) = each(
+    ("plan,pine,oak\ncareful,3,2\n", "plan,pine,oak,\ncareful,3,2,\n"),
+    (
+      "plan,pine,oak\nbalanced,1,2\ncareful,3,2\n",
+      ",plan,oak,,pine,,\n,balanced,2,,1,,\n,careful,2, ,3,,\n",
+    ),
+  )
+
+  with_tool(() => {
+    write_file("plans", plain)
+    usual = run_command("plots plans -t 10% -c 90%")
+    expect usual.exit_code == 0 and usual.stdout.contains("often enough: careful\n")
+
+    write_file("plans", saved)
+    expect run_command("plots plans -t 10% -c 90%") == usual
+  })
+}
+
+test "something in a column with no heading is a mistake" with scenarios {
+  with_tool(() => {
+    write_file("plans", "plan,pine,oak,\nquick,1,1,\ncareful,3,2,1\n")
+    expect run_command("plots plans -t 10% -c 90%")
+      == error(`plans: line 3: "1" is in a column that has no heading`)
+  })
+}
+
 test "nothing is chosen if a plan can't be counted" with scenarios {
   with_tool(() => {
     write_file("plots", "plot,type,volume,cost\na,oak,9223372036854775807,1\nb,oak,1,1")
