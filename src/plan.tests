@@ -63,3 +63,69 @@ test "each plan takes what's written under each type's name" (columns: Columns) 
     }),
   })
 }
+
+// A column with no heading: where it goes, and how each of its cells is left blank.
+data Blank { at: u8, cells: [u8; 4] }
+type Blanks = List<Blank> where it.size <= 4
+
+const blank_cells: List<Text> = ["", " ", "\"\"", "\u{a0}", "\u{200b}"]
+
+// Some of these are mistakes, which a blank column mustn't hide or reword.
+const headers: List<Text> = [
+  "plan,pine,oak",
+  "Plan,oak,pine",
+  "pine,plan,oak",
+  "plan,oak,oak",
+  "plan,elm,oak",
+]
+
+// The cells of a header and three plans, with the blank columns put in.
+fn cells_with(header: Str, blanks: [Blank]) -> List<List<Text>> {
+  var rows = [header, "A,1,2", "B,,3", "C,4,5"].map(line => line.split(',').map(cell => copy cell))
+  for blank in blanks {
+    for i, edit row in rows {
+      cell = blank_cells[Int(blank.cells[i]) % blank_cells.size]
+      row.insert(Int(blank.at) % (row.size + 1), cell)
+    }
+  }
+
+  rows
+}
+
+fn file_of(rows: [List<Text>]) -> Text { rows.map(row => row.join(",")).join("\n") }
+
+test "blank columns change nothing, wherever they stand" (blanks: Blanks, choice: u8) {
+  header = headers[Int(choice) % headers.size]
+  plain = file_of(cells_with(header, []))
+  padded = file_of(cells_with(header, blanks))
+  expect mistake_in(padded) == mistake_in(plain)
+  if mistake_in(plain) == "no mistake" {
+    expect parse_all(padded, small_forest()) == parse_all(plain, small_forest())
+  }
+}
+
+test "the first cell under a blank heading is the mistake" (
+  blanks: Blanks,
+  is_filled: [[Bool; 7]; 3],
+) {
+  var rows = cells_with("plan,pine,oak", blanks), mistakes = List<Text>()
+  for line in 2..=4 {
+    for column in 0..rows[0].size {
+      if blank_cells.has(rows[0][column]) and is_filled[line - 2][column] {
+        rows[line - 1][column] = "{column}"
+        mistakes.push("{line}: \"{column}\" is in a column that has no heading")
+      }
+    }
+  }
+
+  expect mistake_in(file_of(rows)) == (mistakes.first() else "no mistake")
+}
+
+test "a file with nothing but blank columns has no plan column" {
+  expect mistake_in("\u{200b},\n,\u{200b}") == `1: the first column must be called "plan"`
+}
+
+test "a forest type may be called plan, even after a blank column" {
+  forest = Forest.parse("plot,type,volume,cost\na,plan,1,1")
+  expect parse_all(",plan,,plan\n,7,,1", forest) == [Plan { name: "7", takes: [1] }]
+}
