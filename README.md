@@ -17,7 +17,7 @@ That asks for an estimate within 10% of the true volume in at least 90% of sampl
       It costs 23.00 on average, and 91.66% of its samples are within tolerance.
 
 Both files are CSV. The plots have a name, a forest type, a whole-number volume and a walking cost.
-The plans say how many plots to take from each type.
+The plans say how many plots to take from each type, and their blank columns are ignored.
 
     plot,type,volume,cost          plan,pine,oak
     P1,pine,40,2                   quick,1,1

@@ -22,6 +22,8 @@ pub type Forest { pub readonly types: List<ForestType> }
     every plot in forest_type.plots { plot.type_name.key == forest_type.name.key }
   }
   claim @types.all_distinct(forest_type => forest_type.name.key)
+  // A column of the plans that has no heading can't be taken for a type's.
+  claim every forest_type in @types { forest_type.name.key.size > 0 }
   // A type with no plots would have every plan refused.
   claim every forest_type in @types { forest_type.plots.size > 0 }
 
@@ -82,6 +84,7 @@ fn read_plots(plots: Sheet, columns: Columns) -> List<Plot> {
     result.size == plots.rows.size
       and (every i, row in plots.rows { result[i].is_read_from(row, columns) })
       and result.all_distinct(plot => plot.name.key)
+      and every plot in result { plot.type_name.key.size > 0 }
   }
 
   // A plot that was entered twice could appear twice in a sample.
@@ -113,6 +116,7 @@ fn read_plot(row: Row, take name: Name, columns: Columns) -> Plot {
 // Groups the plots by type. Types keep the order and the spelling that they first appear in.
 fn Forest.of(plots: [Plot]) -> Forest {
   proved require plots.all_distinct(plot => plot.name.key)
+  proved require every plot in plots { plot.type_name.key.size > 0 }
   claim is_permutation(all_plots(result.types), plots)
 
   groups = plots.group_by(plot => plot.type_name.key)

@@ -24,14 +24,20 @@ spec fn Refusal.is_true_of(self, forest_type: ForestType, taken: Int) -> Bool {
 // The plan has the row's name. It takes from each type what's written under that type's name, and
 // nothing from a type that has no column.
 pub spec fn Plan.is_read_from(self, row: Row, headings: [Name], forest: Forest) -> Bool {
-  @name == row.cell(0)
+  @name == row.cell(name_column(headings))
     and @takes.size == forest.types.size
     and every i in 0..@takes.size { is_take(@takes[i], row, headings, forest.types[i].name) }
 }
 
+// The plans' names are in the first column that has a heading.
+spec fn name_column(headings: [Name]) -> Int {
+  headings.find_where(heading => heading.key.size > 0) else 0
+}
+
 spec fn is_take(wanted: Int, row: Row, headings: [Name], type_name: Name) -> Bool {
-  (wanted == 0 or any column in 1..headings.size { headings[column].key == type_name.key })
-    and every column in 1..headings.size {
+  start = name_column(headings) + 1
+  (wanted == 0 or any column in start..headings.size { headings[column].key == type_name.key })
+    and every column in start..headings.size {
       if headings[column].key == type_name.key { is_written(wanted, row.cell(column)) }
     }
 }
@@ -41,6 +47,7 @@ spec fn is_written(wanted: Int, cell: [u8]) -> Bool {
 }
 
 // Reads CSV whose first column names the plans, and whose others are named after forest types.
+// Blank columns are passed over.
 pub fn parse_all(text: Str, forest: Forest) -> List<Plan> {
   // Each row gives one plan, in the same order.
   claim if succeeds and Sheet.parse(text) returns file and file.headings() returns names {
@@ -48,17 +55,22 @@ pub fn parse_all(text: Str, forest: Forest) -> List<Plan> {
       and every i, row in file.rows { result[i].is_read_from(row, names, forest) }
   }
 
+  // Nothing is lost with the columns that are passed over.
+  claim if succeeds and Sheet.parse(text) returns file { file.has_no_stray_cell() }
+
   // The plan that's chosen can't be taken for another of the same name.
   claim if succeeds { result.all_distinct(proposal => proposal.name) }
 
   plans = Sheet.parse(text)
+  plans.check_headings()
   headings = plans.headings()
-  if headings[0].key != "plan" {
+  first = headings.find_where(heading => not heading.key.is_empty())
+  if first is not some(names_at) or headings[names_at].key != "plan" {
     fail plans.header.mistake("the first column must be called \"plan\"")
   }
 
-  plan_names = plans.names(0, "plan")
-  columns = type_columns(plans.header, headings, forest)
+  plan_names = plans.names(names_at, "plan")
+  columns = type_columns(plans.header, headings, names_at + 1, forest)
   var found = List<Plan>()
   for at, row in plans.rows {
     invariant found.size == at
@@ -73,24 +85,36 @@ pub fn parse_all(text: Str, forest: Forest) -> List<Plan> {
   found
 }
 
-// Of the headings before `end`, each type's is at its column, and nowhere else.
-spec fn are_columns(columns: [Int?], headings: [Name], forest: Forest, end: Int) -> Bool {
-  columns.size == forest.types.size and end <= headings.size and every i in 0..columns.size {
-    (if columns[i] is some(found) { 1 <= found < end } else { true }) and every column in 1..end {
-      (columns[i] == some(column)) == (headings[column].key == forest.types[i].name.key)
+// Of the headings in `start..end`, each type's is at its column, and nowhere else.
+spec fn are_columns(
+  columns: [Int?],
+  headings: [Name],
+  forest: Forest,
+  start: Int,
+  end: Int,
+) -> Bool {
+  columns.size == forest.types.size
+    and 0 <= start
+    and end <= headings.size
+    and every i in 0..columns.size {
+      (if columns[i] is some(found) { start <= found < end } else { true })
+        and every column in start..end {
+          (columns[i] == some(column)) == (headings[column].key == forest.types[i].name.key)
+        }
     }
-  }
 }
 
-// The column of each of the forest's types, if it has one.
-fn type_columns(header: Row, headings: [Name], forest: Forest) -> List<Int?> {
-  claim if succeeds { are_columns(result, headings, forest, headings.size) }
+// The column of each of the forest's types, if it has one at `start` or after.
+fn type_columns(header: Row, headings: [Name], start: Size, forest: Forest) -> List<Int?> {
+  claim if succeeds { are_columns(result, headings, forest, start, headings.size) }
 
   var columns = List<Int?>.filled(forest.types.size, none)
-  for column in 1..headings.size {
-    invariant are_columns(columns, headings, forest, min(column, headings.size))
+  for column in start..headings.size {
+    invariant are_columns(columns, headings, forest, start, min(column, headings.size))
 
     name = headings[column]
+    if name.key.is_empty() { continue }
+
     at = forest.types.find_where(forest_type => forest_type.name.key == name.key)
       else fail header.mistake("no plot has the forest type \"{name.typed}\"")
     if columns[at] is not none {

@@ -89,6 +89,31 @@ pub fn Sheet.column(self, name: Str) -> Int {
   keys.find(key) else fail @header.mistake("there's no column called \"{name}\"")
 }
 
+// A column with a blank heading is blank all the way down.
+pub spec fn Sheet.has_no_stray_cell(self) -> Bool {
+  every row in @rows {
+    every column in 0..@header.cells.size {
+      if is_blank(@header.cells[column]) { column < row.cells.size and is_blank(row.cells[column]) }
+    }
+  }
+}
+
+fn is_blank(cell: Str) -> Bool { key_of(cell).is_empty() }
+
+// Fails at the first cell that has something in it, though its column has no heading.
+pub fn Sheet.check_headings(self) {
+  claim succeeds == @has_no_stray_cell()
+
+  is_unnamed = @header.cells.map(heading => is_blank(heading))
+  for row in @rows {
+    for column in 0..is_unnamed.size {
+      if is_unnamed[column] and not is_blank(row.cells[column]) {
+        fail row.mistake("\"{row.cells[column]}\" is in a column that has no heading")
+      }
+    }
+  }
+}
+
 // Each row's name, from this column. Fails unless each has its own. `kind` says what the rows are.
 pub fn Sheet.names(self, column: Int, kind: Str) -> List<Name> {
   claim if succeeds {
