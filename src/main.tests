@@ -108,14 +108,25 @@ test "something in a column with no heading is a mistake" with scenarios {
   })
 }
 
-test "nothing is chosen if a plan can't be counted" with scenarios {
+const advice = "rehearse: what helps: volumes in coarser units, the same share of each type, or a higher --memory-limit\n"
+
+fn too_large(lines: [Text]) -> CommandResult {
+  CommandResult { exit_code: 2, stderr: lines.map(line => "rehearse: {line}\n").join("") + advice }
+}
+
+fn uncountable(name: Str) -> Text {
+  "plan \"{name}\": its estimates are too large or too finely divided to count exactly"
+}
+
+test "nothing is printed or chosen if a plan can't be counted" with scenarios {
   with_tool(() => {
     write_file("plots", "plot,type,volume,cost\na,oak,9223372036854775807,1\nb,oak,1,1")
     write_file("plans", "plan,oak\nA,1")
-    run = run_command("plots plans -t 1% -c 1%")
-    expect run.exit_code == 2 and run.stdout.ends_with("Plan A: oak 1 of 2\n")
-    expect run.stderr
-      == "rehearse: plan \"A\": its estimates are too large or too finely divided to count exactly\n"
+    expect run_command("plots plans -t 1% -c 1%") == too_large([uncountable("A")])
+
+    write_file("plots", "plot,type,volume,cost\nP1,pine,9000000000000000000,2\nP2,pine,40,2\n")
+    write_file("plans", "plan,pine\nnone,0\none,1\n")
+    expect run_command("plots plans -t 10% -c 90%") == too_large([uncountable("one")])
   })
 }
 
