@@ -107,6 +107,17 @@ fn run(options: Options) -> Candidate? {
     read(options.plans) returned text and Forest.parse(_) returned given
   }
 
+  // Nothing is printed unless every plan is refused or can be counted.
+  claim before print(_) {
+    any plan.parse_all(_, forest_read) returned plans_read {
+      every proposal in plans_read {
+        if samples.is_usable(forest_read.types, proposal.takes) {
+          spread.exact_scale(forest_read.types, proposal.takes) is not none
+        }
+      }
+    }
+  }
+
   // The plans reach the choice in the order of their file, which settles the last kind of tie.
   claim before report.closing(named) {
     any plan.parse_all(_, forest_read) returned plans_read {

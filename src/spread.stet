@@ -52,9 +52,9 @@ pub fn Spread.of(forest: Forest, takes: [Take]) -> Spread {
       )
   }
 
-  scale = common_scale(forest.types, takes)
-  if not totals_fit(forest.types, scale) { fail TooLarge {} }
+  claim fails == (exact_scale(forest.types, takes) is none)
 
+  scale = exact_scale(forest.types, takes) else fail TooLarge {}
   tallies = List.filled_by(takes.size, i => type_tally(forest.types[i], takes[i], scale))
   proof samples.estimates_are_all_sums(forest.types, takes, scale, tallies.map(t => listed(t)))
   var (left, right) = halves.of(tallies)
@@ -75,20 +75,21 @@ fn type_tally(forest_type: ForestType, wanted: Take, scale: Scale) -> Tally {
   tally.of_samples(values, wanted)
 }
 
-// The least common denominator of the factors that the types are scaled up by.
-fn common_scale(types: [ForestType], takes: [Take]) -> Scale {
+// The least common denominator of the factors that the types are scaled up by, or none if the
+// plan's totals wouldn't fit in an Int.
+pub fn exact_scale(types: [ForestType], takes: [Take]) -> Scale? {
   require takes.size == types.size, every wanted in takes { wanted >= 1 }
-  claim if succeeds {
-    every i in 0..types.size { (types[i].plots.size * result) % takes[i] == 0 }
+  claim if result is some(found) {
+    every i in 0..types.size { (types[i].plots.size * found) % takes[i] == 0 }
   }
 
   var scale: Scale = 1
   for i, forest_type in types {
     denominator = takes[i] / takes[i].gcd(forest_type.plots.size)
-    scale = scale.checked_mul(denominator / denominator.gcd(scale)) else fail TooLarge {}
+    scale = try scale.checked_mul(denominator / denominator.gcd(scale))
   }
 
-  scale
+  if totals_fit(types, scale) { scale } else { none }
 }
 
 // No estimate is higher than if every plot were like its type's largest. Adding 1 to that volume
