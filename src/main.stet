@@ -3,6 +3,7 @@ import cli
 import io
 import system
 import ./forest { Forest }
+import ./oversize
 import ./percent { Percent }
 import ./plan { Plan, Refusal }
 import ./rehearsal { Candidate, are_candidates, is_right_choice }
@@ -28,8 +29,8 @@ Options is cli.Cli {
   confidence as "-c --confidence PERCENT"
 }
 
-// The ways that a run can fail. Each one holds the message for the user.
-type Failure = bad_input(Text) | write_failed(Text)
+// The ways that a run can fail. Each one holds what to tell the user.
+type Failure = bad_input(Text) | too_large(List<Text>) | write_failed(Text)
 
 fn read(file: cli.File) -> Text {
   io.read_text(file.path()) catch e { fail Failure.bad_input(e.unquoted()) }
@@ -60,10 +61,7 @@ fn try_plan(tract: Forest, proposal: Plan, options: Options) -> Candidate? {
   found = rehearsal.rehearse(tract, proposal, options.tolerance.share) catch e {
     match e {
       Refusal(reason) => print(report.refusal(reason))
-      // This plan might be the cheapest, so none can be chosen without it.
-      TooLarge(_) => fail Failure.bad_input(
-        "plan \"{proposal.name}\": its estimates are too large or too finely divided to count exactly"
-      )
+      TooLarge(_) => panic("each plan's size was checked before any was tried")
     }
 
     return none
@@ -110,11 +108,7 @@ fn run(options: Options) -> Candidate? {
   // Nothing is printed unless every plan is refused or can be counted.
   claim before print(_) {
     any plan.parse_all(_, forest_read) returned plans_read {
-      every proposal in plans_read {
-        if samples.is_usable(forest_read.types, proposal.takes) {
-          spread.exact_scale(forest_read.types, proposal.takes) is not none
-        }
-      }
+      every proposal in plans_read { oversize.is_small_enough(proposal, forest_read) }
     }
   }
 
@@ -137,6 +131,10 @@ fn run(options: Options) -> Candidate? {
   plans_text = read(options.plans)
   tract = Forest.parse(plots_text) catch e { fail mistake_in(options.plots, e) }
   proposals = plan.parse_all(plans_text, tract) catch e { fail mistake_in(options.plans, e) }
+
+  // A plan that's too large might be the cheapest, so none can be chosen without it.
+  oversized = oversize.find_all(tract, proposals)
+  if not oversized.is_empty() { fail Failure.too_large(report.too_large(oversized)) }
 
   print(report.opening(tract, options.tolerance, options.confidence))
   candidates = try_plans(tract, proposals, options)
@@ -164,6 +162,10 @@ fn main() -> u8 {
   chosen = run(options) catch failure {
     return match failure {
       :bad_input(message) => report_error(2, message)
+      :too_large(messages) => {
+        for message in messages { _ = report_error(2, message) }
+        2
+      }
       :write_failed(message) => report_error(3, message)
     }
   }

@@ -4,6 +4,7 @@ import printf
 import unicode
 import ./forest { Forest }
 import ./fraction { Fraction }
+import ./oversize { Oversized }
 import ./percent { Percent }
 import ./plan { Plan, Refusal }
 import ./rehearsal { Candidate, Rehearsal }
@@ -11,6 +12,18 @@ import ./spread { Spread }
 
 // A plan with more different estimates than this has them grouped into bands.
 const most_listed = 40
+
+// The lines for standard error, which take the place of the whole report.
+pub fn too_large(plans: [Oversized]) -> List<Text> {
+  var messages = plans.map(found => {
+    "plan \"{found.name}\": its estimates are too large or too finely divided to count exactly"
+  })
+
+  messages.push(
+    "what helps: volumes in coarser units, the same share of each type, or a higher --memory-limit"
+  )
+  messages
+}
 
 pub fn opening(forest: Forest, tolerance: Percent, confidence: Percent) -> Text {
   plots = forest.types.sum(forest_type => forest_type.plots.size)
