@@ -4,7 +4,7 @@ import ./samples { all_sums, are_halves }
 import ./tally { Entry, Tally, has_no_zero, is_rising, listed }
 
 // The rough shape of a tally: its totals are multiples of `step` that lie within `span`.
-data Shape { size: F64, span: F64, step: tally.Total }
+pub data Shape { size: F64, span: F64, step: tally.Total }
 
 // Every sharing of this many of the longest tallies is tried. The rest go to each half in turn.
 const most_searched = 12
@@ -42,6 +42,12 @@ pub fn of(tallies: [Tally]) -> (Tally, Tally) {
   (left, right)
 }
 
+// The shapes of the halves that `of` would make from tallies of these shapes.
+pub fn shapes(of_tallies: [Shape]) -> (Shape, Shape) {
+  ranked = of_tallies.sorted_by(shape => shape.longest_first())
+  shared_out(ranked, best_pattern(ranked))
+}
+
 fn best_pattern(ranked: [Shape]) -> Int {
   patterns = List.filled_by(1 << min(ranked.size, most_searched), pattern => pattern)
   patterns.min_by(pattern => combined_size(ranked, pattern)) else panic("0 is a pattern")
@@ -53,7 +59,7 @@ fn is_left(pattern: Int, rank: Size) -> Bool {
   if rank < most_searched { ((pattern >> rank) & 1) == 1 } else { rank % 2 == 1 }
 }
 
-fn shape_of(entries: [Entry]) -> Shape {
+pub fn shape_of(entries: [Entry]) -> Shape {
   Shape {
     size: F64(entries.size),
     span: F64(tally.span(entries)),
@@ -63,15 +69,20 @@ fn shape_of(entries: [Entry]) -> Shape {
 }
 
 fn combined_size(ranked: [Shape], pattern: Int) -> F64 {
+  (left, right) = shared_out(ranked, pattern)
+  left.size + right.size
+}
+
+fn shared_out(ranked: [Shape], pattern: Int) -> (Shape, Shape) {
   var left = Shape { size: 1.0, span: 0.0, step: 0 }, right = left
   for rank, shape in ranked {
     if is_left(pattern, rank) { left = left.combined(shape) } else { right = right.combined(shape) }
   }
 
-  left.size + right.size
+  (left, right)
 }
 
-fn Shape.combined(self, other: Shape) -> Shape {
+pub fn Shape.combined(self, other: Shape) -> Shape {
   step = @step.gcd(other.step)
   span = @span + other.span
   Shape { size: min(@size * other.size, span / F64(max(step, 1)) + 1.0), span, step }
