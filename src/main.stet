@@ -3,6 +3,7 @@ import cli
 import io
 import system
 import ./forest { Forest }
+import ./memory_limit { MemoryLimit }
 import ./oversize
 import ./percent { Percent }
 import ./plan { Plan, Refusal }
@@ -20,6 +21,8 @@ data Options {
   tolerance: Percent,    // how far from the true volume an estimate may be, as in 10%
   confidence: Percent,   // how many of the samples must be within tolerance, as in 95%
   every_estimate: Bool,  // list each estimate, even if there are millions, and not bands of them
+  // stop at once if a plan is forecast to need more than this, as in 500MB or 16GB
+  memory_limit: MemoryLimit = MemoryLimit.usual(),
 } where not confidence.is_over_100(), "--confidence can't be over 100%"
 
 Options is cli.Cli {
@@ -27,6 +30,7 @@ Options is cli.Cli {
   plans as "PLANS"
   tolerance as "-t --tolerance PERCENT"
   confidence as "-c --confidence PERCENT"
+  memory_limit as "--memory-limit SIZE"
 }
 
 // The ways that a run can fail. Each one holds what to tell the user.
@@ -105,10 +109,14 @@ fn run(options: Options) -> Candidate? {
     read(options.plans) returned text and Forest.parse(_) returned given
   }
 
-  // Nothing is printed unless every plan is refused or can be counted.
+  // Nothing is printed unless every plan is refused, or can be counted within the limit.
   claim before print(_) {
     any plan.parse_all(_, forest_read) returned plans_read {
-      every proposal in plans_read { oversize.is_small_enough(proposal, forest_read) }
+      every proposal in plans_read {
+        oversize.is_small_enough(
+          proposal, forest_read, options.every_estimate, options.memory_limit,
+        )
+      }
     }
   }
 
@@ -133,8 +141,10 @@ fn run(options: Options) -> Candidate? {
   proposals = plan.parse_all(plans_text, tract) catch e { fail mistake_in(options.plans, e) }
 
   // A plan that's too large might be the cheapest, so none can be chosen without it.
-  oversized = oversize.find_all(tract, proposals)
-  if not oversized.is_empty() { fail Failure.too_large(report.too_large(oversized)) }
+  oversized = oversize.find_all(tract, proposals, options.every_estimate, options.memory_limit)
+  if not oversized.is_empty() {
+    fail Failure.too_large(report.too_large(oversized, options.memory_limit))
+  }
 
   print(report.opening(tract, options.tolerance, options.confidence))
   candidates = try_plans(tract, proposals, options)

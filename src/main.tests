@@ -130,6 +130,99 @@ test "nothing is printed or chosen if a plan can't be counted" with scenarios {
   })
 }
 
+// 83, 61 and 47 plots, with volumes from 960 to 15,786. Taking 25, 18 and 14 needs 8.7 GB.
+const large_plots: [u8] = embed "../test/tract.csv"
+const large_report: [u8] = embed "../test/tract-report.txt"
+const coarse_plots: [u8] = embed "../test/tract-coarse.csv"  // The same, in units of 20.
+
+fn over_limit(name: Str, forecast: Str, limit: Str) -> Text {
+  "plan \"{name}\": it's forecast to need {forecast}, and the limit is {limit}"
+}
+
+test "a plan that needs over 4GB stops the run before anything is printed" with scenarios {
+  with_tool(() => {
+    write_file("plots", large_plots)
+    write_file("plans", "plan,pine,fir,oak\nquick,1,1,1\nthorough,25,18,14\n")
+    expect run_command("plots plans -t 10% -c 90%")
+      == too_large([over_limit("thorough", "14.0GB", "4GB")])
+  })
+}
+
+test "small plans and refused ones run on a large forest" with scenarios {
+  with_tool(() => {
+    write_file("plots", large_plots)
+    write_file("plans", "plan,pine,fir,oak\nquick,1,1,1\nno oak,25,18,0\nall,83,61,47\n")
+    limit = each("1MB", "1GB", "99999999999999999999GB")
+    expect run_command("plots plans -t 10% -c 90% --memory-limit {limit}")
+      == CommandResult { stdout: large_report.utf8_lossy() }
+  })
+}
+
+test "coarser units lower the forecast, and a lower limit still stops the run" with scenarios {
+  with_tool(() => {
+    write_file("plots", coarse_plots)
+    write_file("plans", "plan,pine,fir,oak\nthorough,25,18,14\n")
+    expect run_command("plots plans -t 10% -c 90% --memory-limit 50MB")
+      == too_large([over_limit("thorough", "696MB", "50MB")])
+  })
+}
+
+test "the listing is forecast only if it's asked for" with scenarios {
+  with_tool(() => {
+    write_file("plots", large_plots)
+    write_file("plans", "plan,pine,fir,oak\nquick,1,1,1\n")
+    expect run_command("plots plans -t 10% -c 0% --memory-limit 50MB").exit_code == 0
+    expect run_command("plots plans -t 10% -c 0% --memory-limit 50MB --every-estimate")
+      == too_large([over_limit("quick", "98MB", "50MB")])
+  })
+}
+
+test "a plan runs at exactly its forecast, and the last limit counts" with scenarios {
+  with_tool(() => {
+    write_file("plots", large_plots)
+    write_file("plans", "plan,pine,fir,oak\nA,3,1,1\n")
+    expect run_command("plots plans -t 1% -c 0% --memory-limit 1MB --memory-limit 11MB").exit_code
+      == 0
+    expect run_command("plots plans -t 1% -c 0% --memory-limit 11MB --memory-limit 10MB")
+      == too_large([over_limit("A", "11MB", "10MB")])
+  })
+}
+
+test "each plan that's too large has one line, in the file's order" with scenarios {
+  with_tool(() => {
+    // With this plot, totals fit in whole numbers, but not in fractions such as 25ths.
+    write_file("plots", "{large_plots.utf8_lossy()}giant,elm,1000000000000000000,1\n")
+    write_file(
+      "plans",
+      """
+        plan,pine,fir,oak,elm
+        "z\nz",1,1,47,1
+        fine,25,18,14,1
+        greedy,25,18,14,2
+        all,83,61,47,1
+        a,3,1,47,1
+        """,
+    )
+    expect run_command("plots plans -t 1% -c 0% --memory-limit 1MB --every-estimate") == too_large([
+      over_limit(`z\x0az`, "3MB", "1MB"),
+      uncountable("fine"),
+      over_limit("a", "579MB", "1MB"),
+    ])
+  })
+}
+
+test "mistakes come before sizes" with scenarios {
+  with_tool(() => {
+    write_file("plots", large_plots)
+    write_file("plans", "plan,pine,fir,oak\nthorough,25,18,14\nthorough,1,1,1\n")
+    expect run_command("plots plans -t 10% -c 90%")
+      == error(`plans: line 3: plan "thorough" is already on line 2`)
+    expect run_command("plots plans -t 10% -c 90% --memory-limit 4") == error(
+      "--memory-limit must be a whole number, 1 or more, followed by MB or GB, such as 500MB or 16GB (see --help)"
+    )
+  })
+}
+
 test "a name can't drive the terminal" with scenarios {
   with_tool(() => {
     write_file("plans", "plan,pine,oak\n\"a\u{1b}[2J\nb\",4,3")

@@ -1,32 +1,52 @@
 // Finds the plans that are too large, without counting any samples.
+import big { Nat }
+import ./forecast
 import ./forest { Forest }
+import ./memory_limit { MemoryLimit }
 import ./plan { Plan }
 import ./samples
 import ./spread
 
-pub data Oversized { name: Text }
+pub data Oversized { name: Text, reason: Reason }
+pub type Reason = uncountable | over_limit(megabytes: Nat)
 
-// The plan is refused, and so costs nothing, or else it can be counted exactly.
-pub spec fn is_small_enough(proposal: Plan, forest: Forest) -> Bool {
+// The plan is refused, and so takes nothing, or else it can be counted exactly within the limit.
+pub spec fn is_small_enough(
+  proposal: Plan,
+  forest: Forest,
+  lists_all: Bool,
+  limit: MemoryLimit,
+) -> Bool {
   if samples.is_usable(forest.types, proposal.takes) {
-    spread.exact_scale(forest.types, proposal.takes) is not none
+    spread.exact_scale(forest.types, proposal.takes) is some(scale)
+      and forecast.megabytes(forest, proposal.takes, scale, lists_all).value()
+        <= limit.megabytes.value()
   }
 }
 
-pub fn find_all(forest: Forest, proposals: [Plan]) -> List<Oversized> {
+pub fn find_all(
+  forest: Forest,
+  proposals: [Plan],
+  lists_all: Bool,
+  limit: MemoryLimit,
+) -> List<Oversized> {
   claim result.map(found => found.name)
     == proposals
-      .filter(proposal => not is_small_enough(proposal, forest))
+      .filter(proposal => not is_small_enough(proposal, forest, lists_all, limit))
       .map(proposal => proposal.name)
 
-  proposals.filter_map(proposal => check(forest, proposal))
+  proposals.filter_map(proposal => {
+    Oversized { name: proposal.name, reason: try reason(forest, proposal, lists_all, limit) }
+  })
 }
 
-fn check(forest: Forest, proposal: Plan) -> Oversized? {
-  claim (result is none) == is_small_enough(proposal, forest)
-  claim if result is some(found) { found.name == proposal.name }
+// Why the plan is too large, if it is.
+fn reason(forest: Forest, proposal: Plan, lists_all: Bool, limit: MemoryLimit) -> Reason? {
+  claim (result is none) == is_small_enough(proposal, forest, lists_all, limit)
 
   if proposal.refusal(forest) is not none { return none }
-  if spread.exact_scale(forest.types, proposal.takes) is not none { return none }
-  Oversized { name: proposal.name }
+
+  scale = spread.exact_scale(forest.types, proposal.takes) else return :uncountable
+  megabytes = forecast.megabytes(forest, proposal.takes, scale, lists_all)
+  if limit.allows(megabytes) { none } else { :over_limit(megabytes) }
 }

@@ -3,7 +3,8 @@ import big { Nat }
 import printf
 import unicode
 import ./forest { Forest }
-import ./fraction { Fraction }
+import ./fraction { Fraction, natural }
+import ./memory_limit { MemoryLimit }
 import ./oversize { Oversized }
 import ./percent { Percent }
 import ./plan { Plan, Refusal }
@@ -14,15 +15,30 @@ import ./spread { Spread }
 const most_listed = 40
 
 // The lines for standard error, which take the place of the whole report.
-pub fn too_large(plans: [Oversized]) -> List<Text> {
+pub fn too_large(plans: [Oversized], limit: MemoryLimit) -> List<Text> {
   var messages = plans.map(found => {
-    "plan \"{found.name}\": its estimates are too large or too finely divided to count exactly"
+    reason = match found.reason {
+      :uncountable => "its estimates are too large or too finely divided to count exactly"
+      :over_limit(megabytes) =>
+        "it's forecast to need {memory_text(megabytes)}, and the limit is {limit}"
+    }
+
+    "plan \"{found.name}\": {reason}"
   })
 
   messages.push(
     "what helps: volumes in coarser units, the same share of each type, or a higher --memory-limit"
   )
   messages
+}
+
+// As in 950MB or 8.7GB. It's rounded up, so that it never seems to be within the limit.
+fn memory_text(megabytes: Nat) -> Text {
+  if megabytes.compare(natural(1000)) < 0 { return "{megabytes}MB" }
+
+  tenths =
+    Fraction { numerator: megabytes.add(natural(99)), denominator: natural(100) }.floor().decimal()
+  "{tenths[..tenths.size - 1]}.{tenths[tenths.size - 1..]}GB"
 }
 
 pub fn opening(forest: Forest, tolerance: Percent, confidence: Percent) -> Text {
