@@ -120,6 +120,20 @@ fn run(options: Options) -> Candidate? {
     }
   }
 
+  // Counting starts later still, so that holds before any plan is counted too.
+  claim before rehearsal.rehearse(_, _, _) { print called }
+
+  // The run is only stopped as too large if some plan is.
+  claim before report.too_large(_, _) {
+    any plan.parse_all(_, forest_read) returned plans_read {
+      any proposal in plans_read {
+        not oversize.is_small_enough(
+          proposal, forest_read, options.every_estimate, options.memory_limit,
+        )
+      }
+    }
+  }
+
   // The plans reach the choice in the order of their file, which settles the last kind of tie.
   claim before report.closing(named) {
     any plan.parse_all(_, forest_read) returned plans_read {

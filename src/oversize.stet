@@ -30,14 +30,37 @@ pub fn find_all(
   lists_all: Bool,
   limit: MemoryLimit,
 ) -> List<Oversized> {
-  claim result.map(found => found.name)
-    == proposals
-      .filter(proposal => not is_small_enough(proposal, forest, lists_all, limit))
-      .map(proposal => proposal.name)
+  // Each plan that's too large is named, and no other.
+  claim every proposal in proposals {
+    is_small_enough(proposal, forest, lists_all, limit)
+      or any found in result { found.name == proposal.name }
+  }
 
-  proposals.filter_map(proposal => {
-    Oversized { name: proposal.name, reason: try reason(forest, proposal, lists_all, limit) }
-  })
+  claim every found in result {
+    any proposal in proposals {
+      proposal.name == found.name and not is_small_enough(proposal, forest, lists_all, limit)
+    }
+  }
+
+  var oversized = List<Oversized>()
+  for at, proposal in proposals {
+    invariant every done in proposals[..at] {
+      is_small_enough(done, forest, lists_all, limit)
+        or any found in oversized { found.name == done.name }
+    }
+
+    invariant every found in oversized {
+      any done in proposals[..at] {
+        done.name == found.name and not is_small_enough(done, forest, lists_all, limit)
+      }
+    }
+
+    if reason(forest, proposal, lists_all, limit) is some(why) {
+      oversized.push(Oversized { name: proposal.name, reason: why })
+    }
+  }
+
+  oversized
 }
 
 // Why the plan is too large, if it is.
