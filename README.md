@@ -32,7 +32,7 @@ estimates are listed, as exact fractions. More are grouped into bands, unless yo
 |-----------|---------------------------------------------------------------------------|
 | 0         | A plan is chosen.                                                         |
 | 1         | No plan is accurate often enough.                                         |
-| 2         | The input is bad, or a plan's estimates are too large to count exactly.   |
+| 2         | The input is bad, or a plan is too large. Nothing is counted.             |
 | 3         | The output couldn't be written.                                           |
 | 101       | A check inside the program failed, or `--help` couldn't be written.       |
 | 102       | Memory ran out. The report stops at that plan's heading, and chooses none. |
@@ -41,35 +41,49 @@ The system may instead kill a run that takes too much memory, which a shell show
 
 ## How large a forest it can take
 
+Before it counts or prints anything, the command forecasts each plan's memory. The limit is 4GB, and
+`--memory-limit` sets another, such as `500MB` or `16GB`, where 1GB is 1000MB. If any plan is over
+it, or has estimates that are too large to count exactly, the command names each one and exits with 2:
+
+    rehearse: plan "thorough": it's forecast to need 14.0GB, and the limit is 4GB
+    rehearse: what helps: volumes in coarser units, the same share of each type, or a higher --memory-limit
+
+**The rule** is 130 bytes for each total that's held at once, and a byte more for each digit in the
+number of samples. With `--every-estimate`, each line of the listing counts as three more totals.
+Every total that could lie between the lowest and the highest is taken to occur, unless there are
+too few samples or different volumes for that. The most are held either while one type is counted,
+or once the types are combined into two halves. The forecast is the same on every machine, but it's
+a guess. In trials it was from 0.7 to about 4 times the measured memory, so a run can still end
+with 102.
+
 Time and memory go by how many different totals there are, and not by how many samples. That depends
 on the number of types, on the fractions that they're scaled up by, and on how widely the volumes
 range. Each row is for one plan, and a run takes the sum of its plans' times. Even volumes are
 between 100 and 400. Skewed ones average 250, and run from about 20 to 1,700.
 
-| Plots in each type     | Plots taken         | Volumes | Time   | Memory |
-|------------------------|---------------------|---------|--------|--------|
-| 83, 61, 47             | 12, 9, 7            | skewed  | 2 s    | 340 MB |
-| 53, 47, 51, 49         | 7, 9, 11, 13        | even    | 6 s    | 430 MB |
-| 83, 61, 47, 29         | 12, 9, 7, 4         | even    | 11 s   | 390 MB |
-| 83, 61, 47, 29         | 12, 9, 7, 4         | skewed  | 3 min  | 800 MB |
-| 83, 61, 47, 29         | 25, 18, 14, 9       | skewed  | 9 min  | 1.8 GB |
-| 41, 52, 63, 37, 47     | 5, 7, 8, 6, 9       | even    | 25 s   | 410 MB |
-| 41, 52, 63, 37, 47, 71 | 7, 9, 11, 13, 8, 17 | even    | 14 min | 8.5 GB |
+| Plots in each type     | Plots taken         | Volumes | Time   | Memory | Forecast |
+|------------------------|---------------------|---------|--------|--------|----------|
+| 83, 61, 47             | 12, 9, 7            | skewed  | 2 s    | 340 MB | 456 MB   |
+| 53, 47, 51, 49         | 7, 9, 11, 13        | even    | 6 s    | 430 MB | 784 MB   |
+| 83, 61, 47, 29         | 12, 9, 7, 4         | even    | 11 s   | 390 MB | 278 MB   |
+| 83, 61, 47, 29         | 12, 9, 7, 4         | skewed  | 3 min  | 800 MB | 613 MB   |
+| 83, 61, 47, 29         | 25, 18, 14, 9       | skewed  | 9 min  | 1.8 GB | 1.5 GB   |
+| 41, 52, 63, 37, 47     | 5, 7, 8, 6, 9       | even    | 25 s   | 410 MB | 613 MB   |
+| 41, 52, 63, 37, 47, 71 | 7, 9, 11, 13, 8, 17 | even    | 14 min | 8.5 GB | 16.2 GB  |
 
-Those are the figures to expect of a real forest, whose types are unequal. They aren't limits: more
-types or more widely spread volumes take more, and the command gives no warning before it exhausts
-memory. It's far quicker in the lucky cases where the types are the same size, or the plan takes
-exactly the same share of each:
+Those are the figures to expect of a real forest, whose types are unequal. More types or more
+widely spread volumes take more, and the six types need a higher `--memory-limit`. It's far quicker
+in the lucky cases where the types are the same size, or the plan takes exactly the same share of
+each:
 
-| Plots in each type     | Plots taken         | Volumes | Time  | Memory |
-|------------------------|---------------------|---------|-------|--------|
-| 50, 50, 50, 50         | 7, 9, 11, 13        | even    | 0.2 s | 15 MB  |
-| 84, 60, 48, 28         | 21, 15, 12, 7       | skewed  | 1 s   | 15 MB  |
-| 100, 200, 300, 400     | 10, 20, 30, 40      | even    | 10 s  | 28 MB  |
+| Plots in each type     | Plots taken         | Volumes | Time  | Memory | Forecast |
+|------------------------|---------------------|---------|-------|--------|----------|
+| 50, 50, 50, 50         | 7, 9, 11, 13        | even    | 0.2 s | 15 MB  | 16 MB    |
+| 84, 60, 48, 28         | 21, 15, 12, 7       | skewed  | 1 s   | 15 MB  | 12 MB    |
+| 100, 200, 300, 400     | 10, 20, 30, 40      | even    | 10 s  | 28 MB  | 73 MB    |
 
-Volumes in coarser units help too. `--every-estimate` needs about 350 bytes for each line that it
-prints. `slow/sizes.py tmp/rehearse` measures these rows on your machine. Times vary a lot between
-machines, and the slow rows have been up to four times as quick.
+Volumes in coarser units help too. `slow/sizes.py tmp/rehearse` measures these rows on your machine.
+Times vary a lot between machines, and the slow rows have been up to four times as quick.
 
 ## What's proved
 

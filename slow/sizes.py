@@ -5,6 +5,7 @@ It takes up to half an hour and 9 GB, and needs Linux for the memory figures.
 """
 import os
 import random
+import re
 import subprocess
 import sys
 import tempfile
@@ -42,20 +43,37 @@ def write_files(folder, sizes, takes, volumes):
         print("A", *takes, sep=",", file=plans)
 
 
+def command(program, folder, limit):
+    files = [f"{folder}/plots.csv", f"{folder}/plans.csv"]
+    return [program, *files, "-t", "10%", "-c", "0%", "--memory-limit", limit]
+
+
+def forecast(program, sizes, takes, volumes):
+    """Returns the forecast, as in "1.5 GB", from a run that's stopped by the lowest limit."""
+    with tempfile.TemporaryDirectory() as folder:
+        write_files(folder, sizes, takes, volumes)
+        run = subprocess.run(command(program, folder, "1MB"), capture_output=True, text=True)
+        assert run.returncode == 2 and run.stdout == ""
+        return " ".join(re.search(r"forecast to need ([\d.]+)([MG]B)", run.stderr).groups())
+
+
+def labels(sizes, takes, volumes):
+    return [", ".join(map(str, sizes)), ", ".join(map(str, takes)), volumes]
+
+
 def measure(program, sizes, takes, volumes):
     """Returns one run's seconds and peak megabytes."""
     with tempfile.TemporaryDirectory() as folder:
         write_files(folder, sizes, takes, volumes)
-        command = [program, f"{folder}/plots.csv", f"{folder}/plans.csv", "-t", "10%", "-c", "0%"]
         start = time.monotonic()
-        child = subprocess.Popen(command, stdout=subprocess.DEVNULL)
+        child = subprocess.Popen(command(program, folder, "100GB"), stdout=subprocess.DEVNULL)
         _, status, usage = os.wait4(child.pid, 0)
         assert status == 0
         return time.monotonic() - start, usage.ru_maxrss * 1024 / 1e6
 
 
 if __name__ == "__main__":
-    for sizes, takes, volumes in ROWS:
-        seconds, megabytes = measure(sys.argv[1], sizes, takes, volumes)
-        cells = [", ".join(map(str, sizes)), ", ".join(map(str, takes)), volumes]
-        print("|", " | ".join(cells + [f"{seconds:.1f} s", f"{megabytes:.0f} MB"]), "|", flush=True)
+    for row in ROWS:
+        seconds, megabytes = measure(sys.argv[1], *row)
+        figures = [f"{seconds:.1f} s", f"{megabytes:.0f} MB", forecast(sys.argv[1], *row)]
+        print("|", " | ".join(labels(*row) + figures), "|", flush=True)
