@@ -45,16 +45,18 @@ Before it counts or prints anything, the command forecasts each plan's memory. T
 `--memory-limit` sets another, such as `500MB` or `16GB`, where 1GB is 1000MB. If any plan is over
 it, or has estimates that are too large to count exactly, the command names each one and exits with 2:
 
-    rehearse: plan "thorough": it's forecast to need 14.0GB, and the limit is 4GB
+    rehearse: plan "thorough": it's forecast to need 16.9GB, and the limit is 4GB
     rehearse: what helps: volumes in coarser units, the same share of each type, or a higher --memory-limit
 
-**The rule** is 130 bytes for each total that's held at once, and a byte more for each digit in the
-number of samples. With `--every-estimate`, each line of the listing counts as three more totals.
-Every total that could lie between the lowest and the highest is taken to occur, unless there are
-too few samples or different volumes for that. The most are held either while one type is counted,
-or once the types are combined into two halves. The forecast is the same on every machine, but it's
-a guess. In trials it was from 0.7 to about 4 times the measured memory, so a run can still end
-with 102.
+**The rule** goes by the most totals that are held at once, which is either while one type is
+counted, or once the types are combined into two halves. Each takes 120 bytes, and one more for each
+digit in the number of samples, or two more once combined. With `--every-estimate`, each line of the
+listing counts as three more totals. Every total that could lie between the lowest and the highest
+is taken to occur, unless there are too few samples or different volumes for that.
+
+The forecast is the same on every machine, but it's a guess, so a run can still end with 102. In
+trials it was from about half the measured memory, with six or more large types, to four times it,
+with a few plots of widely spread volumes.
 
 Time and memory go by how many different totals there are, and not by how many samples. That depends
 on the number of types, on the fractions that they're scaled up by, and on how widely the volumes
@@ -63,13 +65,13 @@ between 100 and 400. Skewed ones average 250, and run from about 20 to 1,700.
 
 | Plots in each type     | Plots taken         | Volumes | Time   | Memory | Forecast |
 |------------------------|---------------------|---------|--------|--------|----------|
-| 83, 61, 47             | 12, 9, 7            | skewed  | 2 s    | 340 MB | 456 MB   |
-| 53, 47, 51, 49         | 7, 9, 11, 13        | even    | 6 s    | 430 MB | 784 MB   |
-| 83, 61, 47, 29         | 12, 9, 7, 4         | even    | 11 s   | 390 MB | 278 MB   |
-| 83, 61, 47, 29         | 12, 9, 7, 4         | skewed  | 3 min  | 800 MB | 613 MB   |
-| 83, 61, 47, 29         | 25, 18, 14, 9       | skewed  | 9 min  | 1.8 GB | 1.5 GB   |
-| 41, 52, 63, 37, 47     | 5, 7, 8, 6, 9       | even    | 25 s   | 410 MB | 613 MB   |
-| 41, 52, 63, 37, 47, 71 | 7, 9, 11, 13, 8, 17 | even    | 14 min | 8.5 GB | 16.2 GB  |
+| 83, 61, 47             | 12, 9, 7            | skewed  | 2 s    | 340 MB | 518 MB   |
+| 53, 47, 51, 49         | 7, 9, 11, 13        | even    | 6 s    | 430 MB | 920 MB   |
+| 83, 61, 47, 29         | 12, 9, 7, 4         | even    | 11 s   | 390 MB | 321 MB   |
+| 83, 61, 47, 29         | 12, 9, 7, 4         | skewed  | 3 min  | 800 MB | 710 MB   |
+| 83, 61, 47, 29         | 25, 18, 14, 9       | skewed  | 9 min  | 1.8 GB | 1.9 GB   |
+| 41, 52, 63, 37, 47     | 5, 7, 8, 6, 9       | even    | 25 s   | 410 MB | 718 MB   |
+| 41, 52, 63, 37, 47, 71 | 7, 9, 11, 13, 8, 17 | even    | 14 min | 8.5 GB | 20.6 GB  |
 
 Those are the figures to expect of a real forest, whose types are unequal. More types or more
 widely spread volumes take more, and the six types need a higher `--memory-limit`. It's far quicker
@@ -78,9 +80,9 @@ each:
 
 | Plots in each type     | Plots taken         | Volumes | Time  | Memory | Forecast |
 |------------------------|---------------------|---------|-------|--------|----------|
-| 50, 50, 50, 50         | 7, 9, 11, 13        | even    | 0.2 s | 15 MB  | 16 MB    |
+| 50, 50, 50, 50         | 7, 9, 11, 13        | even    | 0.2 s | 15 MB  | 19 MB    |
 | 84, 60, 48, 28         | 21, 15, 12, 7       | skewed  | 1 s   | 15 MB  | 12 MB    |
-| 100, 200, 300, 400     | 10, 20, 30, 40      | even    | 10 s  | 28 MB  | 73 MB    |
+| 100, 200, 300, 400     | 10, 20, 30, 40      | even    | 10 s  | 28 MB  | 69 MB    |
 
 Volumes in coarser units help too. `slow/sizes.py tmp/rehearse` measures these rows on your machine.
 Times vary a lot between machines, and the slow rows have been up to four times as quick.

@@ -6,8 +6,12 @@ import ./halves { Shape }
 import ./plan { Take }
 import ./spread { Scale }
 
-// These were fitted to measured runs. slow/sizes.py shows how well they still fit.
-const bytes_per_entry = 130.0  // And one more for each digit in the number of samples.
+// These were fitted to measured runs. slow/sizes.py shows how well they still fit. An entry's
+// count has about as many digits as the number of samples, and combining holds several copies of
+// it.
+const bytes_per_entry = 120.0
+const bytes_per_digit = 1.0
+const bytes_per_combined_digit = 2.0
 const entries_per_line = 3.0
 
 // What it takes to tally one type. `digits` is the logarithm of its number of samples.
@@ -23,13 +27,12 @@ pub fn megabytes(forest: Forest, takes: [Take], scale: Scale, lists_all: Bool) -
   entries = left.size + right.size + entries_per_line * lines
 
   // The types are tallied one at a time, before they're combined.
-  var bytes = bytes_for(entries, types.sum(each_type => each_type.digits))
+  digits = types.sum(each_type => each_type.digits)
+  var bytes = entries * (bytes_per_entry + bytes_per_combined_digit * digits)
   for each_type in types { bytes = max(bytes, each_type.bytes) }
 
   (big.Integer.from_float((bytes / 1e6).ceil()) else panic("a forecast is finite")).magnitude
 }
-
-fn bytes_for(entries: F64, digits: F64) -> F64 { entries * (bytes_per_entry + digits) }
 
 // Follows `tally.of_samples`, which goes through the plots with a tally for each size of sample
 // that it still needs. Only the longest of those is sized, so that this takes one step for each
@@ -59,7 +62,8 @@ fn of_type(forest_type: ForestType, wanted: Take, scale: Scale) -> TypeForecast 
     if at > 0 and volume != volumes[at - 1] { size_before_volume = size }
     samples = F64(10).pow(digits).round()
     size = min(size + size_before_volume, min(samples, F64(span / max(step, 1) + 1)))
-    bytes = max(bytes, bytes_for(size * F64(largest - smallest + 1), digits))
+    entries = size * F64(largest - smallest + 1)
+    bytes = max(bytes, entries * (bytes_per_entry + bytes_per_digit * digits))
   }
 
   weight = volumes.size * scale / wanted

@@ -49,8 +49,8 @@ test "there are no more totals than samples, however wide the volumes" {
   forest = forest_with([scattered(200, 1_000_000_007)])
   expect forecast(forest, [each(1, 199, 200)]) == 1
 
-  // That's 1,313,400 samples, at 136.1 bytes each, and three times as much again to list them.
-  expect forecast(forest, [3], lists_all: true) == 716
+  // That's 1,313,400 samples, at 132.2 bytes each, and three times as much again to list them.
+  expect forecast(forest, [3], lists_all: true) == 695
 }
 
 test "volumes that are all round take no more than in coarser units" {

@@ -144,7 +144,7 @@ test "a plan that needs over 4GB stops the run before anything is printed" with 
     write_file("plots", large_plots)
     write_file("plans", "plan,pine,fir,oak\nquick,1,1,1\nthorough,25,18,14\n")
     expect run_command("plots plans -t 10% -c 90%")
-      == too_large([over_limit("thorough", "14.0GB", "4GB")])
+      == too_large([over_limit("thorough", "16.9GB", "4GB")])
   })
 }
 
@@ -163,7 +163,7 @@ test "coarser units lower the forecast, and a lower limit still stops the run" w
     write_file("plots", coarse_plots)
     write_file("plans", "plan,pine,fir,oak\nthorough,25,18,14\n")
     expect run_command("plots plans -t 10% -c 90% --memory-limit 50MB")
-      == too_large([over_limit("thorough", "696MB", "50MB")])
+      == too_large([over_limit("thorough", "843MB", "50MB")])
   })
 }
 
@@ -173,7 +173,7 @@ test "the listing is forecast only if it's asked for" with scenarios {
     write_file("plans", "plan,pine,fir,oak\nquick,1,1,1\n")
     expect run_command("plots plans -t 10% -c 0% --memory-limit 50MB").exit_code == 0
     expect run_command("plots plans -t 10% -c 0% --memory-limit 50MB --every-estimate")
-      == too_large([over_limit("quick", "98MB", "50MB")])
+      == too_large([over_limit("quick", "94MB", "50MB")])
   })
 }
 
@@ -181,10 +181,10 @@ test "a plan runs at exactly its forecast, and the last limit counts" with scena
   with_tool(() => {
     write_file("plots", large_plots)
     write_file("plans", "plan,pine,fir,oak\nA,3,1,1\n")
-    expect run_command("plots plans -t 1% -c 0% --memory-limit 1MB --memory-limit 11MB").exit_code
+    expect run_command("plots plans -t 1% -c 0% --memory-limit 1MB --memory-limit 10MB").exit_code
       == 0
-    expect run_command("plots plans -t 1% -c 0% --memory-limit 11MB --memory-limit 10MB")
-      == too_large([over_limit("A", "11MB", "10MB")])
+    expect run_command("plots plans -t 1% -c 0% --memory-limit 10MB --memory-limit 9MB")
+      == too_large([over_limit("A", "10MB", "9MB")])
   })
 }
 
@@ -204,9 +204,9 @@ test "each plan that's too large has one line, in the file's order" with scenari
         """,
     )
     expect run_command("plots plans -t 1% -c 0% --memory-limit 1MB --every-estimate") == too_large([
-      over_limit(`z\x0az`, "3MB", "1MB"),
+      over_limit(`z\x0az`, "2MB", "1MB"),
       uncountable("fine"),
-      over_limit("a", "579MB", "1MB"),
+      over_limit("a", "566MB", "1MB"),
     ])
   })
 }
