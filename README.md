@@ -97,9 +97,17 @@ files are accepted and the count finishes.
 - Each row of the plots counts exactly once, under its own type, with the volume and the cost that
   are written in it. A file that repeats a plot's name is never accepted.
 - Each row of the plans gives one plan, with a name of its own, which takes from each type what's
-  written under that type's name.
+  written under that type's name, whatever blank columns there are. A file with something under a
+  blank heading is never accepted.
 - A volume, a cost, a number of plots or a percentage that isn't a plain number is never accepted,
   except that an empty number of plots is 0. A percentage is a hundredth of the number that's typed.
+- A memory limit that's accepted is a whole number of MB or GB, 1 or more, and has that value.
+
+**Sizes**
+- No report is begun and nothing is counted unless every plan is refused, or can be counted exactly
+  and has a forecast within the limit.
+- A run is only stopped as too large if some plan is. A refused plan never is. How good the forecast
+  is, and where exact counting ends, are only tested.
 
 **Each plan**
 - It's refused just when it skips a type, or wants more plots than a type has. The reason is true of
@@ -134,9 +142,11 @@ variance, the program checks that its value is kept. A check that fails ends the
 ## What's only tested
 
 - Splitting the files into rows and cells, and the command line into its options.
-- Which spellings count as the same name.
-- That good files and percentages are accepted, and the wording of mistakes and refusals.
-- Which plans are too large to count, and the exit codes 2 and 3.
+- Which spellings count as the same name, or as blank.
+- That good files, percentages and limits are accepted, and the wording of mistakes and refusals.
+- The forecast, and which plans are too large to count exactly.
+- The lines that name the plans that are too large, and the exit codes 2 and 3.
+- That the limit makes no difference to a report that's printed.
 - Whether a spread is listed or banded, and how wide its bands are.
 - Turning the numbers into text: their labels and layout, the rounding, and the square root. That
   includes the report's first two lines, each row's share, and each plan's "yes" or "no".
