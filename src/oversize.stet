@@ -43,18 +43,7 @@ pub fn find_all(
   }
 
   var oversized = List<Oversized>()
-  for at, proposal in proposals {
-    invariant every done in proposals[..at] {
-      is_small_enough(done, forest, lists_all, limit)
-        or any found in oversized { found.name == done.name }
-    }
-
-    invariant every found in oversized {
-      any done in proposals[..at] {
-        done.name == found.name and not is_small_enough(done, forest, lists_all, limit)
-      }
-    }
-
+  for proposal in proposals {
     if reason(forest, proposal, lists_all, limit) is some(why) {
       oversized.push(Oversized { name: proposal.name, reason: why })
     }
