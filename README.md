@@ -97,8 +97,8 @@ files are accepted and the count finishes.
 - Each row of the plots counts exactly once, under its own type, with the volume and the cost that
   are written in it. A file that repeats a plot's name is never accepted.
 - Each row of the plans gives one plan, with a name of its own, which takes from each type what's
-  written under that type's name, whatever blank columns there are. A file with something under a
-  blank heading is never accepted.
+  written under that type's name, whatever blank columns there are. Plans with something under a
+  blank heading are never accepted.
 - A volume, a cost, a number of plots or a percentage that isn't a plain number is never accepted,
   except that an empty number of plots is 0. A percentage is a hundredth of the number that's typed.
 - A memory limit that's accepted is a whole number of MB or GB, 1 or more, and has that value.
