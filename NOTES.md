@@ -16,6 +16,10 @@ None.
 10. No plan is ever chosen while another, which isn't refused, goes uncounted.
 11. A run that the memory limit lets through prints the same report, whatever the limit is.
 12. A blank column never changes which type a number of plots belongs to.
+13. The suggested plan is accurate often enough, by an exact count of its own samples.
+14. No cheaper plan that meets `--at-least` has a standard error as small as the suggested plan's.
+15. Without `--suggest`, the search changes nothing in a report.
+16. No plan is counted, in the search or for the report, before it has passed the checks of size.
 
 ## Other rules that a user would notice
 - A refused plan doesn't stop the run. The report says why it's refused, and the other plans are
@@ -44,9 +48,18 @@ None.
   with every plot 1 more than its type's largest.
 - A plan is also too large if its forecast, rounded up to a whole MB, is over the memory limit. One
   that's exactly at the limit runs. `MB` and `GB` are in capitals, and the limit is shown as typed.
-- If any plan is too large, nothing is counted or printed, since that plan could have been the
-  cheapest. Standard error has a line for each, in the file's order, and then one that says what
-  helps. The line for a plan that can't be counted exactly has no forecast and no limit.
-- Mistakes in the files are reported before sizes, and a refused plan is never too large.
+- If any plan in the file is too large, nothing is counted or printed, since that plan could have
+  been the cheapest. Standard error has a line for each, in the file's order, and then one that says
+  what helps. The line for a plan that can't be counted exactly has no forecast and no limit.
+- Mistakes in the files are reported first, then the sizes of the file's plans, and then the search
+  for a suggestion starts. A refused plan is never too large.
 - More than 40 different estimates are grouped into bands, whose counts are exact, unless the user
   asks for every estimate. Bands have a width of 1, 2 or 5 times a power of ten, and there are at most 20.
+- Of plans that are equal in exact cost and standard error, only the one that takes fewest from the
+  first type, then from the second and so on, is efficient. The same plots, goal and `--at-least`
+  always give the same suggestion, whatever the plans and the memory limit are.
+- `--at-least` takes just digits, of any length, and not 0. It's bad input without `--suggest`.
+- With `--suggest`, a plan whose name counts as `suggested` is a mistake on its line, even if it
+  would be refused. A plans file that's given must still have a plan in it.
+- A plan that's too large stops the search, and isn't passed over. Its line names `suggested` and
+  ends with its number from each type. `--every-estimate` is only forecast for the final suggestion.
