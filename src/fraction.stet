@@ -96,6 +96,26 @@ fn Fraction.reduced(self) -> Fraction {
   }
 }
 
+// The least number that each of their denominators divides.
+pub fn common_denominator(numbers: [Fraction]) -> Nat {
+  var common = natural(1)
+  for number in numbers {
+    common = common.mul(exact_quotient(number.denominator, number.denominator.gcd(common)))
+  }
+
+  common
+}
+
+// Its numerator when it's written over a multiple of its denominator.
+pub fn Fraction.numerator_over(self, denominator: Nat) -> Nat {
+  @numerator.mul(exact_quotient(denominator, @denominator))
+}
+
+// The nearest float to `top` over `bottom`, or infinity if it's beyond them all.
+pub fn float_ratio(top: Nat, bottom: Nat) -> F64 {
+  top.to_integer().divide_to_float(bottom.to_integer()) else F64.infinity()
+}
+
 // The library's gcd isn't proved, so this checks that dividing by it loses nothing.
 fn exact_quotient(dividend: Nat, divisor: Nat) -> Nat {
   claim result.value() * divisor.value() == dividend.value()
