@@ -1,0 +1,102 @@
+// Guesses which efficient plan to count next, so that few are counted. A bad guess only costs time.
+// Stet's floats give the same answers on every machine, so the guesses do too.
+import ./efficient { Efficient }
+import ./forest { Forest, ForestType }
+import ./fraction { Fraction, float_ratio }
+
+// After this many tries, the guesses are made to take ever longer strides.
+const trusted_tries = 4
+
+// Takes the estimates to follow a bell curve, and corrects that by the last plan that was counted.
+pub type Guesser {
+  standard_errors: List<F64>,
+  confidence: F64,
+  first_certain: Int,  // The first plan that seems to have every sample within tolerance.
+  margin: F64,         // The tolerance as a volume, or whatever would explain the last count.
+  tries: Int = 0,
+}
+
+pub fn Guesser.new(
+  forest: Forest,
+  plans: [Efficient],
+  tolerance: Fraction,
+  confidence: Fraction,
+) -> Guesser {
+  margin = to_float(tolerance.mul(Fraction.whole(forest.true_volume())))
+  Guesser {
+    standard_errors: plans.map(found => found.standard_error),
+    confidence: to_float(confidence),
+    first_certain: first_certain(forest, plans, margin),
+    margin,
+  }
+}
+
+// A place that's after `low` and before `high`.
+pub fn Guesser.between(self, low: Int, high: Int) -> Int {
+  require high - low >= 2
+  claim low < result < high
+
+  wanted = errors_holding(@confidence)
+  by_curve = @standard_errors.partition_point(error => error * wanted > @margin)
+  best = if @confidence < 1.0 { min(by_curve, @first_certain) } else { @first_certain }
+
+  // If the curve fits badly, the strides grow until each try halves what's left.
+  half = (high - low) / 2
+  var stride = 1
+  for _ in trusted_tries..@tries + 1 { stride = min(stride * 2, half) }
+
+  best.clamp(low + stride, high - stride)
+}
+
+pub fn Guesser.learn(edit self, place: Int, hit_rate: Fraction) {
+  @tries += 1
+
+  // A share of none or all doesn't show how far off the plan is.
+  share = to_float(hit_rate)
+  if 0.0 < share < 1.0 { @margin = @standard_errors[place] * errors_holding(share) }
+}
+
+// How many standard errors each side of a bell curve's middle hold this share of it.
+fn errors_holding(share: F64) -> F64 {
+  var low = 0.0, high = 10.0
+  for _ in 0..50 {
+    middle = (low + high) / 2.0
+    if (middle / F64(2).sqrt()).erf() < share { low = middle } else { high = middle }
+  }
+
+  low
+}
+
+fn first_certain(forest: Forest, plans: [Efficient], margin: F64) -> Int {
+  reaches = forest.types.map(forest_type => reaches_of(forest_type))
+  plans.find_where(found => {
+    var under = 0.0, over = 0.0
+    for i, wanted in found.takes {
+      under += reaches[i][wanted - 1].under
+      over += reaches[i][wanted - 1].over
+    }
+
+    max(under, over) <= margin
+  }) else panic("the dearest plan has no error")
+}
+
+// How far a type's lowest and highest estimates are from its true volume.
+data Reach { under: F64, over: F64 }
+
+// Item i is for taking i + 1 plots. If a take has no error, both are exactly 0.
+fn reaches_of(forest_type: ForestType) -> List<Reach> {
+  volumes = forest_type.plots.map(plot => plot.volume).sorted()
+  count = volumes.size
+  var sums: List<F64> = [0.0]  // Item i is what the i smallest have over the very smallest.
+  for at, volume in volumes { sums.push(sums[at] + F64(volume - volumes[0])) }
+
+  List.filled_by(count, i => {
+    factor = F64(count) / F64(i + 1)
+    Reach {
+      under: sums[count] - sums[i + 1] * factor,
+      over: (sums[count] - sums[count - (i + 1)]) * factor - sums[count],
+    }
+  })
+}
+
+fn to_float(number: Fraction) -> F64 { float_ratio(number.numerator, number.denominator) }
