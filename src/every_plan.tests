@@ -69,3 +69,29 @@ pub fn drawn_forest(edit rng: random.Rng, largest: trials.Volume) -> List<Stand>
 
   stands
 }
+
+// The goal's shares are in tenths of a percent.
+fn Listed.is_accurate(self, tolerance: Int, confidence: Int) -> Bool {
+  truth = trials.true_volume(@stands) * trials.parts
+  estimates = trials.estimates(@stands)
+  hits = estimates.count(estimate => 1000 * (estimate - truth).abs() <= tolerance * truth)
+  1000 * hits >= confidence * estimates.size
+}
+
+// Each efficient plan that's accurate often enough, while the one before it isn't.
+pub fn fit_to_suggest(
+  stands: [Stand],
+  at_least: Int,
+  tolerance: Int,
+  confidence: Int,
+) -> List<Listed> {
+  var fit = List<Listed>(), was_accurate = false
+  for plan in efficient(stands, at_least) {
+    is_accurate = plan.is_accurate(tolerance, confidence)
+    if is_accurate and not was_accurate { fit.push(plan) }
+
+    was_accurate = is_accurate
+  }
+
+  fit
+}

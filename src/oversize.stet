@@ -53,7 +53,7 @@ pub fn find_all(
 }
 
 // Why the plan is too large, if it is.
-fn reason(forest: Forest, proposal: Plan, lists_all: Bool, limit: MemoryLimit) -> Reason? {
+pub fn reason(forest: Forest, proposal: Plan, lists_all: Bool, limit: MemoryLimit) -> Reason? {
   claim (result is none) == is_small_enough(proposal, forest, lists_all, limit)
 
   if proposal.refusal(forest) is not none { return none }
