@@ -1,4 +1,5 @@
 // rehearse PLOTS PLANS --tolerance 10% --confidence 95%
+// rehearse PLOTS [PLANS] --tolerance 10% --confidence 95% --suggest
 import cli
 import io
 import system
@@ -12,18 +13,22 @@ import ./report
 import ./samples
 import ./sheet { Mistake }
 import ./spread { TooLarge }
+import ./suggestion
 
 // Counts how many of each plan's samples would estimate a forest's timber volume within tolerance,
 // and finds the cheapest plan that does so often enough.
 data Options {
   plots: cli.File,       // CSV with the columns plot, type, volume and cost
-  plans: cli.File,       // CSV with the column plan, and then a column for each forest type
+  plans: cli.File?,      // CSV with the column plan, and then a column for each forest type
   tolerance: Percent,    // how far from the true volume an estimate may be, as in 10%
   confidence: Percent,   // how many of the samples must be within tolerance, as in 95%
   every_estimate: Bool,  // list each estimate, even if there are millions, and not bands of them
+  suggest: Bool,         // search for a plan, and add it to the plans, which may be left out
   // stop at once if a plan is forecast to need more than this, as in 500MB or 16GB
   memory_limit: MemoryLimit = MemoryLimit.usual(),
-} where not confidence.is_over_100(), "--confidence can't be over 100%"
+}
+  where not confidence.is_over_100(), "--confidence can't be over 100%",
+    suggest or plans is not none, "too few arguments for PLOTS PLANS: expected 2"
 
 Options is cli.Cli {
   plots as "PLOTS"
@@ -91,73 +96,74 @@ fn try_plans(tract: Forest, proposals: [Plan], options: Options) -> List<Candida
   candidates
 }
 
-fn run(options: Options) -> Candidate? {
-  // The plan that the report names is the right one, for the forest and the plans that were read.
-  claim before report.closing(named) {
-    any Forest.parse(_) returned forest_read {
-      any plan.parse_all(_, _) returned plans_read {
-        is_right_choice(
-          named, plans_read, forest_read, options.tolerance.share, options.confidence.share,
-        )
-      }
-    }
-  }
+data Inputs { tract: Forest, proposals: List<Plan> }
 
+fn read_inputs(options: Options) -> Inputs {
   // The forest and the plans are those in the files that the command line names.
   claim before Forest.parse(text) { read(options.plots) returned text }
-  claim before plan.parse_all(text, given) {
-    read(options.plans) returned text and Forest.parse(_) returned given
+  claim before plan.parse_all(text, given, _) {
+    options.plans is some(file) and read(file) returned text and Forest.parse(_) returned given
   }
 
-  // Nothing is printed unless every plan is refused, or can be counted within the limit.
-  claim before print(_) {
-    any plan.parse_all(_, forest_read) returned plans_read {
-      every proposal in plans_read {
-        oversize.is_small_enough(
-          proposal, forest_read, options.every_estimate, options.memory_limit,
-        )
-      }
+  claim if succeeds {
+    any Forest.parse(_) returned forest_read { forest_read == result.tract }
+  }
+
+  claim if succeeds {
+    if options.plans is none {
+      result.proposals.is_empty()
+    } else {
+      any plan.parse_all(_, _, _) returned plans_read { plans_read == result.proposals }
     }
   }
 
-  // Counting starts later still, so that holds before any plan is counted too.
-  claim before rehearsal.rehearse(_, _, _) { print called }
+  plots_text = read(options.plots)
+  plans_text = if options.plans is some(file) { read(file) } else { "" }
+  tract = Forest.parse(plots_text) catch e { fail mistake_in(options.plots, e) }
+  file = options.plans else return Inputs { tract, proposals: [] }
 
-  // The run is only stopped as too large if some plan is.
-  claim before report.too_large(_, _) {
-    any plan.parse_all(_, forest_read) returned plans_read {
-      any proposal in plans_read {
-        not oversize.is_small_enough(
-          proposal, forest_read, options.every_estimate, options.memory_limit,
-        )
-      }
-    }
+  reserved: Str? = if options.suggest { suggestion.name } else { none }
+  proposals = plan.parse_all(plans_text, tract, reserved) catch e { fail mistake_in(file, e) }
+  Inputs { tract, proposals }
+}
+
+fn suggest(tract: Forest, options: Options) -> Plan {
+  {
+    found = suggestion.find(
+      tract,
+      options.tolerance.share,
+      options.confidence.share,
+      1,
+      options.memory_limit,
+      (proposal, tried) => log(report.tried(tract, proposal, tried)),
+    )
+
+    // The search lists no estimates, so only this plan's forecast includes them.
+    suggestion.check_size(tract, found, options.every_estimate, options.memory_limit)
+    found
+  } catch stop {
+    fail Failure.too_large(report.search_stopped(tract, stop, options.memory_limit))
   }
+}
 
-  // The plans reach the choice in the order of their file, which settles the last kind of tie.
+// Prints the report, and returns the plan that it names.
+fn compare(tract: Forest, proposals: [Plan], options: Options) -> Candidate? {
+  // The plan that the report names is the right one.
   claim before report.closing(named) {
-    any plan.parse_all(_, forest_read) returned plans_read {
-      any rehearsal.choose(offered, confidence) returned winner {
-        are_candidates(offered, plans_read, forest_read, options.tolerance.share)
-          and confidence == options.confidence.share
-          and winner == named
-      }
+    is_right_choice(named, proposals, tract, options.tolerance.share, options.confidence.share)
+  }
+
+  // The plans reach the choice in their order, which settles the last kind of tie.
+  claim before report.closing(named) {
+    any rehearsal.choose(offered, confidence) returned winner {
+      are_candidates(offered, proposals, tract, options.tolerance.share)
+        and confidence == options.confidence.share
+        and winner == named
     }
   }
 
   claim if succeeds {
     any report.closing(named) returned _ { named == result }
-  }
-
-  plots_text = read(options.plots)
-  plans_text = read(options.plans)
-  tract = Forest.parse(plots_text) catch e { fail mistake_in(options.plots, e) }
-  proposals = plan.parse_all(plans_text, tract) catch e { fail mistake_in(options.plans, e) }
-
-  // A plan that's too large might be the cheapest, so none can be chosen without it.
-  oversized = oversize.find_all(tract, proposals, options.every_estimate, options.memory_limit)
-  if not oversized.is_empty() {
-    fail Failure.too_large(report.too_large(oversized, options.memory_limit))
   }
 
   print(report.opening(tract, options.tolerance, options.confidence))
@@ -170,9 +176,73 @@ fn run(options: Options) -> Candidate? {
   chosen
 }
 
-// Prints the message on standard error, with any control characters escaped, and returns the code.
+fn run(options: Options) -> Candidate? {
+  // The report is on the forest and the plans that were read, and then the suggestion if there's
+  // one.
+  claim before compare(forest, compared, given) {
+    given == options and any read_inputs(_) returned inputs {
+      forest == inputs.tract
+        and if options.suggest {
+          any suggest(_, _) returned suggested { compared == inputs.proposals + [suggested] }
+        } else {
+          compared == inputs.proposals
+        }
+    }
+  }
+
+  // Nothing is printed unless every plan is refused, or can be counted within the limit.
+  claim before print(_) { compare called }
+  claim before compare(forest, compared, _) {
+    every proposal in compared {
+      oversize.is_small_enough(proposal, forest, options.every_estimate, options.memory_limit)
+    }
+  }
+
+  // Nor is anything counted, even by the search, unless that holds of the plans that were read.
+  claim before rehearsal.rehearse(_, _, _) {
+    any read_inputs(_) returned inputs {
+      every proposal in inputs.proposals {
+        oversize.is_small_enough(
+          proposal, inputs.tract, options.every_estimate, options.memory_limit,
+        )
+      }
+    }
+  }
+
+  // The run is only stopped as too large if some plan is.
+  claim before report.too_large(_, _) {
+    any read_inputs(_) returned inputs {
+      any proposal in inputs.proposals {
+        not oversize.is_small_enough(
+          proposal, inputs.tract, options.every_estimate, options.memory_limit,
+        )
+      }
+    }
+  }
+
+  claim if succeeds {
+    any report.closing(named) returned _ { named == result }
+  }
+
+  var Inputs { tract, proposals } = read_inputs(options)
+
+  // A plan that's too large might be the cheapest, so none can be chosen without it.
+  oversized = oversize.find_all(tract, proposals, options.every_estimate, options.memory_limit)
+  if not oversized.is_empty() {
+    fail Failure.too_large(report.too_large(oversized, options.memory_limit))
+  }
+
+  if options.suggest { proposals.push(suggest(tract, options)) }
+
+  compare(tract, proposals, options)
+}
+
+// Prints the message on standard error, with any control characters escaped.
+fn log(message: Str) { Log.line("rehearse: {system.unquoted_line(message)}") }
+
 fn report_error(exit_code: u8, message: Str) -> u8 {
-  io.report(exit_code, "rehearse: {system.unquoted_line(message)}")
+  log(message)
+  exit_code
 }
 
 fn main() -> u8 {
@@ -187,7 +257,7 @@ fn main() -> u8 {
     return match failure {
       :bad_input(message) => report_error(2, message)
       :too_large(messages) => {
-        for message in messages { _ = report_error(2, message) }
+        for message in messages { log(message) }
         2
       }
       :write_failed(message) => report_error(3, message)

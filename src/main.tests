@@ -1,6 +1,7 @@
 // These tests run the real main on a simulated machine.
 import random
 import server/scenarios { CommandResult, run_command, start_command, write_file }
+import ./every_plan
 import ./expected { Goal, Proposal, Proposals }
 import ./fraction
 import ./trials { Stands }
@@ -346,6 +347,163 @@ test "the whole report matches when its spreads are long enough for bands" with 
     ],
     Goal { tolerance: 255, confidence: 800, lists_all: each(false, true) },
   )
+}
+
+const alone_report: [u8] = embed "../test/suggest/alone.txt"
+const tie_report: [u8] = embed "../test/suggest/tie.txt"
+const free_types_report: [u8] = embed "../test/suggest/free-types.txt"
+const beaten_report: [u8] = embed "../test/suggest/beaten.txt"
+
+// Returns the search's lines on standard error.
+fn check_suggestion(arguments: Str, wanted: [u8]) -> List<Text> {
+  run = run_command(arguments)
+  expect run.exit_code == 0 and run.stdout == wanted.utf8_lossy()
+  expect run.stderr.lines().all(line => line.starts_with("rehearse: tried "))
+  run.stderr.lines().map(line => copy line)
+}
+
+test "with no plans, the suggestion is the only one, and each try has a line" with scenarios {
+  with_tool(() => {
+    expect check_suggestion("plots -t 10% -c 90% --suggest", alone_report) == [
+      "rehearse: tried pine 3 of 4, oak 2 of 3: cost 23.00, 91.66% within tolerance",
+      "rehearse: tried pine 2 of 4, oak 2 of 3: cost 20.00, 83.33% within tolerance",
+    ]
+  })
+}
+
+test "a plan in the file wins a full tie with the suggestion" with scenarios {
+  with_tool(() => {
+    write_file("plans", "plan,pine,oak\nquick,1,1\npine only,4,0\nthorough,3,3\n")
+    _ = check_suggestion("plots plans -t 5% -c 75% --suggest", tie_report)
+  })
+}
+
+test "a suggestion among types that are equal, free or all alike" with scenarios {
+  with_tool(() => {
+    write_file(
+      "plots",
+      """
+        plot,type,volume,cost
+        P1,pine,10,4
+        P2,pine,20,4
+        P3,pine,30,4
+        F1,fir,30,4
+        F2,fir,40,4
+        F3,fir,50,4
+        R1,roadside,5,0
+        R2,roadside,9,0
+        R3,roadside,7,0
+        B1,bog,0,0
+        B2,bog,0,0
+        """,
+    )
+    _ = check_suggestion("plots -t 25% -c 90% --suggest", free_types_report)
+  })
+}
+
+test "a plan that isn't efficient can beat the suggestion" with scenarios {
+  with_tool(() => {
+    write_file(
+      "plots",
+      """
+        plot,type,volume,cost
+        P1,pine,60,2
+        P2,pine,37,2
+        P3,pine,35,2
+        P4,pine,56,2
+        O1,oak,46,3
+        O2,oak,38,3
+        O3,oak,18,3
+        O4,oak,33,3
+        """,
+    )
+    write_file("plans", "plan,pine,oak\nmine,2,3\n")
+    _ = check_suggestion("plots plans -t 10% -c 75% --suggest", beaten_report)
+  })
+}
+
+test "the name suggested is only a mistake with --suggest" with scenarios {
+  name = each("Suggested", "SUG\u{200b}GESTED")
+  with_tool(() => {
+    write_file("plans", "plan,pine,oak\nquick,1,1\n {name} ,3,2\n")
+    mistaken = run_command("plots plans -t 10% -c 90% --suggest")
+    expect mistaken.exit_code == 2 and mistaken.stdout == ""
+    expect mistaken.stderr.starts_with(`rehearse: plans: line 3: a plan can't be called "S`)
+    expect run_command("plots plans -t 10% -c 90%").exit_code == 0
+  })
+}
+
+test "the plans can only be left out with --suggest" with scenarios {
+  with_tool(() => {
+    expect run_command("plots -t 10% -c 90%")
+      == error("too few arguments for PLOTS PLANS: expected 2 (see --help)")
+    expect run_command("plots x -t 10% -c 90% --suggest") == error("x: no such file or folder")
+  })
+}
+
+test "a plan that's too large stops the search, and its line says what it takes" with scenarios {
+  with_tool(() => {
+    write_file("plots", coarse_plots)
+    expect run_command("plots -t 10% -c 90% --suggest --memory-limit 20MB") == too_large([
+      over_limit("suggested", "1.1GB", "20MB")
+        + " (it takes pine 20 of 83, fir 11 of 61, oak 13 of 47)",
+    ])
+
+    write_file("plots", "plot,type,volume,cost\na,oak,9223372036854775807,1\nb,oak,1,1")
+    expect run_command("plots -t 1% -c 0% --suggest")
+      == too_large([uncountable("suggested") + " (it takes oak 1 of 2)"])
+  })
+}
+
+test "mistakes and the file's sizes come before the search" with scenarios {
+  with_tool(() => {
+    write_file("plots", large_plots)
+    write_file("plans", "plan,pine,fir,oak\nthorough,25,18,14\nsuggested,0,0,0\n")
+    expect run_command("plots plans -t 10% -c 0% --suggest")
+      == error(`plans: line 3: a plan can't be called "suggested" with --suggest`)
+
+    write_file("plans", "plan,pine,fir,oak\nthorough,25,18,14\n")
+    expect run_command("plots plans -t 10% -c 0% --suggest")
+      == too_large([over_limit("thorough", "16.9GB", "4GB")])
+  })
+}
+
+test "the listing is forecast only once the search has ended" with scenarios {
+  with_tool(() => {
+    write_file("plots", large_plots)
+    arguments = "plots -t 10% -c 0% --suggest --memory-limit 50MB"
+    searched = run_command(arguments)
+    expect searched.exit_code == 0 and searched.stderr.lines().size == 1
+
+    stopped = too_large([
+      over_limit("suggested", "94MB", "50MB")
+        + " (it takes pine 1 of 83, fir 1 of 61, oak 1 of 47)",
+    ])
+    expect run_command("{arguments} --every-estimate")
+      == CommandResult { ..stopped, stderr: searched.stderr + stopped.stderr }
+  })
+}
+
+test "the report is what it would be with a fit suggestion as the last row" (
+  stands: Stands,
+  proposals: Proposals,
+  goal: Goal,
+) with scenarios {
+  plans_file = expected.plans_file(stands, proposals)
+  with_tool(() => {
+    write_file("plots", trials.plots_file(stands))
+    write_file("plans", plans_file)
+    suggested = run_command("plots plans {goal.options()} --suggest")
+    expect suggested.exit_code == 0
+
+    var typed_in = List<Text>()
+    for fit in every_plan.fit_to_suggest(stands, 1, goal.tolerance, goal.confidence) {
+      write_file("plans", "{plans_file}suggested,{fit.takes.map(wanted => "{wanted}").join(",")}")
+      typed_in.push(run_command("plots plans {goal.options()}").stdout)
+    }
+
+    expect typed_in.has(suggested.stdout)
+  })
 }
 
 test "a damaged file is read or refused, without a panic" (

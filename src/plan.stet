@@ -47,8 +47,8 @@ spec fn is_written(wanted: Int, cell: [u8]) -> Bool {
 }
 
 // Reads CSV whose first column names the plans, and whose others are named after forest types.
-// Blank columns are passed over.
-pub fn parse_all(text: Str, forest: Forest) -> List<Plan> {
+// Blank columns are passed over. No plan may have the `reserved` name.
+pub fn parse_all(text: Str, forest: Forest, reserved: Str? = none) -> List<Plan> {
   // Each row gives one plan, in the same order.
   claim if succeeds and Sheet.parse(text) returns file and file.headings() returns names {
     result.size == file.rows.size
@@ -70,6 +70,8 @@ pub fn parse_all(text: Str, forest: Forest) -> List<Plan> {
   }
 
   plan_names = plans.names(names_at, "plan")
+  if reserved is some(name) { check_unused(Name.of(name), plan_names, plans.rows) }
+
   columns = type_columns(plans.header, headings, names_at + 1, forest)
   var found = List<Plan>()
   for at, row in plans.rows {
@@ -83,6 +85,12 @@ pub fn parse_all(text: Str, forest: Forest) -> List<Plan> {
   }
 
   found
+}
+
+fn check_unused(reserved: Name, names: [Name], rows: [Row]) {
+  if names.find_where(name => name.key == reserved.key) is some(at) {
+    fail rows[at].mistake("a plan can't be called \"{names[at].typed}\" with --suggest")
+  }
 }
 
 // Of the headings in `start..end`, each type's is at its column, and nowhere else.

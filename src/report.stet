@@ -10,26 +10,33 @@ import ./percent { Percent }
 import ./plan { Plan, Refusal }
 import ./rehearsal { Candidate, Rehearsal }
 import ./spread { Spread }
+import ./suggestion { Stopped }
 
 // A plan with more different estimates than this has them grouped into bands.
 const most_listed = 40
 
+const advice =
+  "what helps: volumes in coarser units, the same share of each type, or a higher --memory-limit"
+
 // The lines for standard error, which take the place of the whole report.
 pub fn too_large(plans: [Oversized], limit: MemoryLimit) -> List<Text> {
-  var messages = plans.map(found => {
-    reason = match found.reason {
-      :uncountable => "its estimates are too large or too finely divided to count exactly"
-      :over_limit(megabytes) =>
-        "it's forecast to need {memory_text(megabytes)}, and the limit is {limit}"
-    }
+  plans.map(found => size_line(found.name, found.reason, limit)) + [advice]
+}
 
-    "plan \"{found.name}\": {reason}"
-  })
+// The same, for a plan that's in no file, so that its name doesn't say what it takes.
+pub fn search_stopped(forest: Forest, stop: Stopped, limit: MemoryLimit) -> List<Text> {
+  line = size_line(stop.proposal.name, stop.reason, limit)
+  ["{line} (it takes {takes_text(forest, stop.proposal)})", advice]
+}
 
-  messages.push(
-    "what helps: volumes in coarser units, the same share of each type, or a higher --memory-limit"
-  )
-  messages
+fn size_line(name: Str, reason: oversize.Reason, limit: MemoryLimit) -> Text {
+  why = match reason {
+    :uncountable => "its estimates are too large or too finely divided to count exactly"
+    :over_limit(megabytes) =>
+      "it's forecast to need {memory_text(megabytes)}, and the limit is {limit}"
+  }
+
+  "plan \"{name}\": {why}"
 }
 
 // As in 950MB or 8.7GB. It's rounded up, so that it never seems to be within the limit.
@@ -52,11 +59,21 @@ pub fn opening(forest: Forest, tolerance: Percent, confidence: Percent) -> Text 
 }
 
 pub fn plan_heading(forest: Forest, proposal: Plan) -> Text {
-  takes = List.filled_by(
-    forest.types.size,
-    i => "{forest.types[i].name.typed} {proposal.takes[i]} of {forest.types[i].plots.size}",
-  )
-  lines(["", "Plan {proposal.name}: {takes.join(", ")}"])
+  lines(["", "Plan {proposal.name}: {takes_text(forest, proposal)}"])
+}
+
+fn takes_text(forest: Forest, proposal: Plan) -> Text {
+  List
+    .filled_by(
+      forest.types.size,
+      i => "{forest.types[i].name.typed} {proposal.takes[i]} of {forest.types[i].plots.size}",
+    )
+    .join(", ")
+}
+
+// The line for standard error, once the search has counted a plan.
+pub fn tried(forest: Forest, proposal: Plan, found: Candidate) -> Text {
+  "tried {takes_text(forest, proposal)}: cost {found.cost.rounded_text()}, {found.hit_rate.percent_text()} within tolerance"
 }
 
 pub fn refusal(reason: Refusal) -> Text {
