@@ -1,16 +1,14 @@
 import random
-import ./every_plan
+import ./every_plan { Fewest }
 import ./trials { Stand, Stands }
 
-fn check_plans(stands: [Stand], at_least: Int) {
-  expect plans(trials.forest_of(stands), at_least).map(found => "{found.takes}")
-    == every_plan.efficient(stands, at_least).map(listed => "{listed.takes}")
+fn check_plans(stands: [Stand], least: Int) {
+  expect plans(trials.forest_of(stands), AtLeast.of(least)).map(found => "{found.takes}")
+    == every_plan.efficient(stands, least).map(listed => "{listed.takes}")
 }
 
-type Fewest = Int where 1 <= it <= 6
-
-test "the efficient plans match a comparison of every plan" (stands: Stands, at_least: Fewest) {
-  check_plans(stands, at_least)
+test "the efficient plans match a comparison of every plan" (stands: Stands, least: Fewest) {
+  check_plans(stands, least)
 }
 
 test "they match on drawn forests that have many ties" {
@@ -19,7 +17,7 @@ test "they match on drawn forests that have many ties" {
 }
 
 fn takes_in(rows: Str) -> List<List<Take>> {
-  plans(Forest.parse("plot,type,volume,cost\n{rows}"), 1).map(found => found.takes)
+  plans(Forest.parse("plot,type,volume,cost\n{rows}"), AtLeast.of(1)).map(found => found.takes)
 }
 
 test "of equal plans, the one that takes fewest from the first type is kept" {

@@ -3,6 +3,8 @@
 import random
 import ./trials { Stand }
 
+pub type Fewest = Int where 1 <= it <= 6
+
 // `stands` make this plan's choices. `cost` and `variance` are means over its samples, times a
 // multiple of the number of those.
 pub data Listed { stands: List<Stand>, takes: List<Int>, cost: Int, variance: Int }

@@ -1,3 +1,4 @@
+import ./at_least { AtLeast }
 import ./fraction { natural }
 
 const coarse_plots: [u8] = embed "../test/tract-coarse.csv"
@@ -22,7 +23,7 @@ fn tries(take guesser: Guesser, first_accurate: Int, before: Int, after: Int) ->
 
 fn guesser_for(tolerance: Int, confidence: Int) -> Guesser {
   tract = Forest.parse(coarse_plots.utf8_lossy())
-  Guesser(tract, efficient.plans(tract, 1), percent(tolerance), percent(confidence))
+  Guesser(tract, efficient.plans(tract, AtLeast.of(1)), percent(tolerance), percent(confidence))
 }
 
 test "a bell curve's widths are the textbook's" {

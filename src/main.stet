@@ -3,6 +3,7 @@
 import cli
 import io
 import system
+import ./at_least { AtLeast }
 import ./forest { Forest }
 import ./memory_limit { MemoryLimit }
 import ./oversize
@@ -24,17 +25,20 @@ data Options {
   confidence: Percent,   // how many of the samples must be within tolerance, as in 95%
   every_estimate: Bool,  // list each estimate, even if there are millions, and not bands of them
   suggest: Bool,         // search for a plan, and add it to the plans, which may be left out
+  at_least: AtLeast?,    // have the suggestion take N or more plots of each type (1 by default)
   // stop at once if a plan is forecast to need more than this, as in 500MB or 16GB
   memory_limit: MemoryLimit = MemoryLimit.usual(),
 }
   where not confidence.is_over_100(), "--confidence can't be over 100%",
-    suggest or plans is not none, "too few arguments for PLOTS PLANS: expected 2"
+    suggest or plans is not none, "too few arguments for PLOTS PLANS: expected 2",
+    suggest or at_least is none, "--at-least needs --suggest"
 
 Options is cli.Cli {
   plots as "PLOTS"
   plans as "PLANS"
   tolerance as "-t --tolerance PERCENT"
   confidence as "-c --confidence PERCENT"
+  at_least as "--at-least N"
   memory_limit as "--memory-limit SIZE"
 }
 
@@ -133,7 +137,7 @@ fn suggest(tract: Forest, options: Options) -> Plan {
       tract,
       options.tolerance.share,
       options.confidence.share,
-      1,
+      options.at_least else AtLeast.of(1),
       options.memory_limit,
       (proposal, tried) => log(report.tried(tract, proposal, tried)),
     )

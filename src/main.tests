@@ -353,6 +353,7 @@ const alone_report: [u8] = embed "../test/suggest/alone.txt"
 const tie_report: [u8] = embed "../test/suggest/tie.txt"
 const free_types_report: [u8] = embed "../test/suggest/free-types.txt"
 const beaten_report: [u8] = embed "../test/suggest/beaten.txt"
+const at_least_report: [u8] = embed "../test/suggest/at-least.txt"
 
 // Returns the search's lines on standard error.
 fn check_suggestion(arguments: Str, wanted: [u8]) -> List<Text> {
@@ -422,6 +423,46 @@ test "a plan that isn't efficient can beat the suggestion" with scenarios {
   })
 }
 
+test "--at-least takes a small type whole, and doesn't apply to the file's plans" with scenarios {
+  with_tool(() => {
+    write_file(
+      "plots",
+      """
+        plot,type,volume,cost
+        P1,pine,40,2
+        P2,pine,44,3
+        P3,pine,48,2.5
+        P4,pine,52,4.5
+        P5,pine,61,3
+        Y1,yew,90,20
+        O1,oak,10,5
+        O2,oak,25,6
+        O3,oak,31,10
+        O4,oak,18,7
+        """,
+    )
+    write_file("plans", "plan,pine,yew,oak\nlight,2,1,2\n")
+    _ = check_suggestion("plots plans -t 10% -c 75% --suggest --at-least 3", at_least_report)
+  })
+}
+
+test "--at-least is a whole number, 1 or more, and needs --suggest" with scenarios {
+  with_tool(() => {
+    for typed in ["0", "00", "-1", "+2", "1.5", "2.0", "1e1", "two", ""] {
+      expect run_command("plots -t 1% -c 0% --suggest --at-least={typed}")
+        == error("--at-least must be a whole number, 1 or more (see --help)")
+    }
+
+    for typed in ["4", "004", "9223372036854775808", "99999999999999999999999"] {
+      expect run_command("plots -t 1% -c 0% --suggest --at-least {typed}").stdout
+        .contains("\nPlan suggested: pine 4 of 4, oak 3 of 3\n")
+    }
+
+    expect run_command("plots plans -t 1% -c 0% --at-least 1")
+      == error("--at-least needs --suggest (see --help)")
+  })
+}
+
 test "the name suggested is only a mistake with --suggest" with scenarios {
   name = each("Suggested", "SUG\u{200b}GESTED")
   with_tool(() => {
@@ -488,16 +529,17 @@ test "the report is what it would be with a fit suggestion as the last row" (
   stands: Stands,
   proposals: Proposals,
   goal: Goal,
+  least: every_plan.Fewest,
 ) with scenarios {
   plans_file = expected.plans_file(stands, proposals)
   with_tool(() => {
     write_file("plots", trials.plots_file(stands))
     write_file("plans", plans_file)
-    suggested = run_command("plots plans {goal.options()} --suggest")
+    suggested = run_command("plots plans {goal.options()} --suggest --at-least {least}")
     expect suggested.exit_code == 0
 
     var typed_in = List<Text>()
-    for fit in every_plan.fit_to_suggest(stands, 1, goal.tolerance, goal.confidence) {
+    for fit in every_plan.fit_to_suggest(stands, least, goal.tolerance, goal.confidence) {
       write_file("plans", "{plans_file}suggested,{fit.takes.map(wanted => "{wanted}").join(",")}")
       typed_in.push(run_command("plots plans {goal.options()}").stdout)
     }

@@ -1,4 +1,5 @@
 // Searches the efficient plans for one that's accurate often enough, while the one before it isn't.
+import ./at_least { AtLeast }
 import ./efficient
 import ./forest { Forest }
 import ./fraction { Fraction }
@@ -19,13 +20,11 @@ pub fn find(
   forest: Forest,
   tolerance: Fraction,
   confidence: Fraction,
-  at_least: Int,
+  least: AtLeast,
   limit: MemoryLimit,
   on_tried: fn(Plan, Candidate),
 ) -> Plan {
-  require at_least >= 1
-
-  plans = efficient.plans(forest, at_least)
+  plans = efficient.plans(forest, least)
   var guesser = Guesser(forest, plans, tolerance, confidence)
 
   // The plan at `low` isn't accurate often enough, and the one at `high` is. Each starts just

@@ -1,5 +1,5 @@
 import random
-import ./every_plan
+import ./every_plan { Fewest }
 import ./expected { Confidence, Tolerance }
 import ./fraction { natural }
 import ./trials { Stand, Stands }
@@ -8,32 +8,30 @@ fn share(tenths_of_a_percent: Int) -> Fraction {
   Fraction { numerator: natural(tenths_of_a_percent), denominator: natural(1000) }
 }
 
-fn check_search(stands: [Stand], at_least: Int, tolerance: Int, confidence: Int) {
+fn check_search(stands: [Stand], least: Int, tolerance: Int, confidence: Int) {
   var tried = List<Plan>()
   found = find(
     trials.forest_of(stands),
     share(tolerance),
     share(confidence),
-    at_least,
+    AtLeast.of(least),
     MemoryLimit.usual(),
     (proposal, _) => tried.push(proposal),
   )
 
-  expect every_plan.fit_to_suggest(stands, at_least, tolerance, confidence)
+  expect every_plan.fit_to_suggest(stands, least, tolerance, confidence)
     .any(fit => "{fit.takes}" == "{found.takes}")
   expect tried.has(found)
   expect tried.all(proposal => tried.count(other => other == proposal) == 1)
 }
 
-type Fewest = Int where 1 <= it <= 6
-
 test "the suggestion is accurate often enough, and the plan before it isn't" (
   stands: Stands,
-  at_least: Fewest,
+  least: Fewest,
   tolerance: Tolerance,
   confidence: Confidence,
 ) {
-  check_search(stands, at_least, tolerance, confidence)
+  check_search(stands, least, tolerance, confidence)
 }
 
 test "that holds on drawn forests, with goals that their plans often miss" {
@@ -44,8 +42,12 @@ test "that holds on drawn forests, with goals that their plans often miss" {
 
 test "a plan that can't be counted stops the search" {
   tract = Forest.parse("plot,type,volume,cost\na,oak,9223372036854775807,1\nb,oak,1,1")
-  expect find(tract, share(100), share(0), 1, MemoryLimit.usual(), (_, _) => {}) fails Stopped {
-    proposal: Plan { name: "suggested", takes: [1] },
-    reason: :uncountable,
-  }
+  expect find(
+    tract,
+    share(100),
+    share(0),
+    AtLeast.of(1),
+    MemoryLimit.usual(),
+    (_, _) => {},
+  ) fails Stopped { proposal: Plan { name: "suggested", takes: [1] }, reason: :uncountable }
 }
