@@ -195,7 +195,7 @@ fn run(options: Options) -> Candidate? {
   }
 
   // Nothing is printed unless every plan is refused, or can be counted within the limit.
-  claim before print(_) { compare called }
+  claim never uses print except [compare]
   claim before compare(forest, compared, _) {
     every proposal in compared {
       oversize.is_small_enough(proposal, forest, options.every_estimate, options.memory_limit)
