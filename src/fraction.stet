@@ -98,8 +98,12 @@ fn Fraction.reduced(self) -> Fraction {
 
 // The least number that each of their denominators divides.
 pub fn common_denominator(numbers: [Fraction]) -> Nat {
+  claim result.value() > 0
+
   var common = natural(1)
   for number in numbers {
+    invariant common.value() > 0
+
     common = common.mul(exact_quotient(number.denominator, number.denominator.gcd(common)))
   }
 
@@ -108,6 +112,8 @@ pub fn common_denominator(numbers: [Fraction]) -> Nat {
 
 // Its numerator when it's written over a multiple of its denominator.
 pub fn Fraction.numerator_over(self, denominator: Nat) -> Nat {
+  claim result.value() * @denominator.value() == @numerator.value() * denominator.value()
+
   @numerator.mul(exact_quotient(denominator, @denominator))
 }
 

@@ -231,3 +231,21 @@ pub spec fn costs_at_least(types: [ForestType], takes: [Int], cost: Fraction) ->
   all = costs(types, takes, unit, types.size)
   cost.numerator.value() * (all.size * unit) <= all.sum() * cost.denominator.value()
 }
+
+// On average, the plan's samples cost no more than the other plan's.
+pub spec fn is_as_cheap(types: [ForestType], takes: [Int], other: [Int]) -> Bool {
+  unit = cost_unit(forest.all_plots(types))
+  ours = costs(types, takes, unit, types.size)
+  theirs = costs(types, other, unit, types.size)
+  ours.sum() * (theirs.size * unit) <= theirs.sum() * (ours.size * unit)
+}
+
+// The standard error of the plan's estimates is no larger than that of the other plan's.
+pub spec fn is_as_precise(types: [ForestType], takes: [Int], other: [Int]) -> Bool {
+  ours = estimates(types, takes, plain_scale(takes), types.size)
+  theirs = estimates(types, other, plain_scale(other), types.size)
+  scatter(ours) * square(theirs.size * plain_scale(other))
+    <= scatter(theirs) * square(ours.size * plain_scale(takes))
+}
+
+pub spec fn square(number: Int) -> Int { number * number }

@@ -14,7 +14,7 @@ proof fn takes_divide_plain_scale(takes: [Int]) {
   }
 }
 
-proof fn plain_scale_is_exact(types: [ForestType], takes: [Int]) {
+pub proof fn plain_scale_is_exact(types: [ForestType], takes: [Int]) {
   require is_usable(types, takes)
   claim is_exact_plan(types, takes, plain_scale(takes))
 
