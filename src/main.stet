@@ -42,6 +42,12 @@ Options is cli.Cli {
   memory_limit as "--memory-limit SIZE"
 }
 
+fn Options.least(self) -> AtLeast {
+  claim result.plots.value() == if @at_least is some(typed) { typed.plots.value() } else { 1 }
+
+  @at_least else AtLeast.of(1)
+}
+
 // The ways that a run can fail. Each one holds what to tell the user.
 type Failure = bad_input(Text) | too_large(List<Text>) | write_failed(Text)
 
@@ -109,6 +115,10 @@ fn read_inputs(options: Options) -> Inputs {
     options.plans is some(file) and read(file) returned text and Forest.parse(_) returned given
   }
 
+  claim before plan.parse_all(_, _, unwanted) {
+    if options.suggest { unwanted is some(name) and name == "suggested" } else { unwanted is none }
+  }
+
   claim if succeeds {
     any Forest.parse(_) returned forest_read { forest_read == result.tract }
   }
@@ -132,12 +142,35 @@ fn read_inputs(options: Options) -> Inputs {
 }
 
 fn suggest(tract: Forest, options: Options) -> Plan {
+  claim if succeeds {
+    result.name == "suggested"
+      and suggestion.is_sound(
+        result.takes,
+        tract,
+        options.tolerance.share,
+        options.confidence.share,
+        options.least(),
+      )
+  }
+
+  // The search is for the goal, and within the limit, that the command line gives.
+  claim before suggestion.find(searched, tolerance, confidence, least, limit, _) {
+    searched == tract
+      and tolerance == options.tolerance.share
+      and confidence == options.confidence.share
+      and least == options.least()
+      and limit == options.memory_limit
+  }
+
+  // It's only stopped if a plan fails the checks of size.
+  claim before report.search_stopped(_, _, _) { suggestion.check_size failed _ }
+
   {
     found = suggestion.find(
       tract,
       options.tolerance.share,
       options.confidence.share,
-      options.at_least else AtLeast.of(1),
+      options.least(),
       options.memory_limit,
       (proposal, tried) => log(report.tried(tract, proposal, tried)),
     )
@@ -184,10 +217,13 @@ fn run(options: Options) -> Candidate? {
   // The report is on the forest and the plans that were read, and then the suggestion if there's
   // one.
   claim before compare(forest, compared, given) {
-    given == options and any read_inputs(_) returned inputs {
-      forest == inputs.tract
+    given == options and any read_inputs(named) returned inputs {
+      named == options
+        and forest == inputs.tract
         and if options.suggest {
-          any suggest(_, _) returned suggested { compared == inputs.proposals + [suggested] }
+          any suggest(searched, asked) returned suggested {
+            searched == forest and asked == options and compared == inputs.proposals + [suggested]
+          }
         } else {
           compared == inputs.proposals
         }

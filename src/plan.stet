@@ -61,6 +61,10 @@ pub fn parse_all(text: Str, forest: Forest, reserved: Str? = none) -> List<Plan>
   // The plan that's chosen can't be taken for another of the same name.
   claim if succeeds { result.all_distinct(proposal => proposal.name) }
 
+  claim if succeeds and reserved is some(unwanted) {
+    every proposal in result { not sheet.is_same_name(proposal.name, unwanted) }
+  }
+
   plans = Sheet.parse(text)
   plans.check_headings()
   headings = plans.headings()
@@ -70,7 +74,7 @@ pub fn parse_all(text: Str, forest: Forest, reserved: Str? = none) -> List<Plan>
   }
 
   plan_names = plans.names(names_at, "plan")
-  if reserved is some(name) { check_unused(Name.of(name), plan_names, plans.rows) }
+  if reserved is some(name) { check_unused(name, plan_names, plans.rows) }
 
   columns = type_columns(plans.header, headings, names_at + 1, forest)
   var found = List<Plan>()
@@ -87,8 +91,11 @@ pub fn parse_all(text: Str, forest: Forest, reserved: Str? = none) -> List<Plan>
   found
 }
 
-fn check_unused(reserved: Name, names: [Name], rows: [Row]) {
-  if names.find_where(name => name.key == reserved.key) is some(at) {
+fn check_unused(reserved: Str, names: [Name], rows: [Row]) {
+  claim succeeds == every name in names { not sheet.is_same_name(name.typed, reserved) }
+
+  unwanted = Name.of(reserved)
+  if names.find_where(name => name.key == unwanted.key) is some(at) {
     fail rows[at].mistake("a plan can't be called \"{names[at].typed}\" with --suggest")
   }
 }

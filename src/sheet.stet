@@ -23,6 +23,8 @@ pub fn Name.of(typed: Str) -> Name {
   Name { typed, key: key_of(typed) }
 }
 
+pub spec fn is_same_name(one: Str, other: Str) -> Bool { key_of(one) == key_of(other) }
+
 // Leaves out case, and what can't be seen in a spreadsheet: invisible characters, and which or how
 // many spaces are between two words.
 fn key_of(typed: Str) -> Text {

@@ -6,13 +6,35 @@ import ./fraction { Fraction }
 import ./guess { Guesser }
 import ./memory_limit { MemoryLimit }
 import ./oversize
-import ./plan { Plan }
+import ./plan { Plan, Take }
 import ./rehearsal { Candidate }
+import ./samples
 
 pub const name = "suggested"
 
 // The search stops at a plan that's too large, since that could have been the one to suggest.
 pub data Stopped { proposal: Plan, reason: oversize.Reason }
+
+// What the team relies on, in terms of the plans' own samples.
+pub spec fn is_sound(
+  takes: [Int],
+  forest: Forest,
+  tolerance: Fraction,
+  confidence: Fraction,
+  least: AtLeast,
+) -> Bool {
+  // Nobody is told to pay more for a standard error that they could have had for less.
+  is_never_undercut = every other: List<Take> {
+    if efficient.is_allowed(other, forest.types, least)
+        and not samples.is_as_cheap(forest.types, takes, other) {
+      not samples.is_as_precise(forest.types, other, takes)
+    }
+  }
+
+  efficient.is_efficient(takes, forest.types, least)
+    and samples.is_accurate(forest.types, takes, tolerance, confidence)
+    and is_never_undercut
+}
 
 // Calls `on_tried` after counting each plan. Only one plan's counts are held at a time, so that the
 // search takes no more memory than was forecast.
@@ -24,6 +46,27 @@ pub fn find(
   limit: MemoryLimit,
   on_tried: fn(Plan, Candidate),
 ) -> Plan {
+  claim if succeeds {
+    result.name == "suggested" and is_sound(result.takes, forest, tolerance, confidence, least)
+  }
+
+  // The efficient plan just before it, if there is one, isn't accurate often enough.
+  claim if succeeds {
+    spec all = efficient.plans(forest, least)
+    any at in 0..all.size {
+      all[at].takes == result.takes
+        and (at == 0
+          or not samples.is_accurate(forest.types, all[at - 1].takes, tolerance, confidence))
+    }
+  }
+
+  // Each plan is checked before it's counted, and one that's too large isn't passed over.
+  claim before rehearsal.rehearse(counted_in, counted, _) {
+    oversize.is_small_enough(counted, counted_in, false, limit)
+  }
+
+  claim succeeds == not check_size failed _
+
   plans = efficient.plans(forest, least)
   var guesser = Guesser(forest, plans, tolerance, confidence)
 
@@ -31,6 +74,12 @@ pub fn find(
   // outside the list.
   var low = -1, high = plans.size
   while high - low > 1 {
+    invariant -1 <= low < high <= plans.size
+    invariant low == -1
+      or not samples.is_accurate(forest.types, plans[low].takes, tolerance, confidence)
+    invariant high == plans.size
+      or samples.is_accurate(forest.types, plans[high].takes, tolerance, confidence)
+
     place = guesser.between(low, high)
     proposal = Plan { name, takes: plans[place].takes }
     tried = count(forest, proposal, tolerance, limit)
@@ -44,6 +93,8 @@ pub fn find(
 }
 
 fn count(forest: Forest, proposal: Plan, tolerance: Fraction, limit: MemoryLimit) -> Candidate {
+  claim if succeeds { result.describes(proposal, forest, tolerance) }
+
   check_size(forest, proposal, false, limit)
   found = rehearsal.rehearse(forest, proposal, tolerance) catch _ {
     panic("an efficient plan isn't refused, and its size was checked")
@@ -53,6 +104,8 @@ fn count(forest: Forest, proposal: Plan, tolerance: Fraction, limit: MemoryLimit
 }
 
 pub fn check_size(forest: Forest, proposal: Plan, lists_all: Bool, limit: MemoryLimit) {
+  claim succeeds == oversize.is_small_enough(proposal, forest, lists_all, limit)
+
   if oversize.reason(forest, proposal, lists_all, limit) is some(reason) {
     fail Stopped { proposal, reason }
   }
