@@ -3,7 +3,7 @@
 Given a forest where every plot was measured, this command tries out plans for how many plots to
 sample from each forest type. It counts all of a plan's possible samples by their totals, without
 listing them, and prints the exact spread of their estimates. Then it names the cheapest plan that's
-accurate often enough.
+accurate often enough. It can also suggest a plan.
 
 ## Running it
 
@@ -32,18 +32,64 @@ estimates are listed, as exact fractions. More are grouped into bands, unless yo
 |-----------|---------------------------------------------------------------------------|
 | 0         | A plan is chosen.                                                         |
 | 1         | No plan is accurate often enough.                                         |
-| 2         | The input is bad, or a plan is too large. Nothing is counted.             |
+| 2         | The input is bad, or a plan is too large. No report is printed.           |
 | 3         | The output couldn't be written.                                           |
 | 101       | A check inside the program failed, or `--help` couldn't be written.       |
-| 102       | Memory ran out. The report stops at that plan's heading, and chooses none. |
+| 102       | Memory ran out. Any report stops at that plan's heading, and chooses none. |
 
 The system may instead kill a run that takes too much memory, which a shell shows as 137.
 
+## Suggesting a plan
+
+`--suggest` searches for a plan, and reports it as if it were the last row of the plans, named
+`suggested`. So it competes in the choice, and a plan of yours wins a full tie. None of yours may
+have that name, and the plans file may be left out. Standard error gets a line for each plan that
+the search counts, and the report follows:
+
+    $ tmp/rehearse examples/plots.csv --tolerance 10% --confidence 90% --suggest
+    rehearse: tried pine 3 of 4, oak 2 of 3: cost 23.00, 91.66% within tolerance
+    rehearse: tried pine 2 of 4, oak 2 of 3: cost 20.00, 83.33% within tolerance
+    ...
+    Cheapest plan that is accurate often enough: suggested
+      It costs 23.00 on average, and 91.66% of its samples are within tolerance.
+
+With `--at-least N`, the suggestion takes at least N plots from each type, or all of a type that has
+fewer. N is 1 by default, and doesn't apply to the plans in the file.
+
+A plan is *efficient* unless another costs less with no larger standard error, or has a smaller
+standard error at no higher cost. With the efficient plans in order of cost, the suggestion is one
+that's accurate often enough, while the one just before it isn't.
+
+**It may not be the cheapest plan that would do.** A plan that isn't efficient can be cheaper and
+still be accurate enough, since the share within tolerance doesn't go by the standard error alone.
+For the same reason several efficient plans may fit, and the search stops at the first that it finds.
+
+Each plan that's tried must first pass the checks of size below, and the listing of
+`--every-estimate` is added only for the final suggestion. One that's too large stops the run:
+
+    rehearse: plan "suggested": it's forecast to need 1.1GB, and the limit is 20MB (it takes pine 20 of 83, fir 11 of 61, oak 13 of 47)
+
+The search guesses from a bell curve, and usually tries two to four plans. Where a few giant plots
+make that a bad fit, it has tried up to 18. The suggestion is counted once more for the report, so
+that only one plan is in memory at a time. These are whole runs, for 10% in 90% of samples, as
+`slow/search.py tmp/rehearse` measures them:
+
+| Plots in each type | Volumes | Suggested   | Plans tried | Time |
+|--------------------|---------|-------------|-------------|------|
+| 83, 61, 47         | even    | 11, 10, 8   | 2           | 1 s  |
+| 83, 61, 47         | skewed  | 36, 31, 28  | 2           | 19 s |
+| 83, 61, 47, 29     | even    | 10, 9, 6, 5 | 2           | 17 s |
+
+Working out which plans to try takes 2 s for the tract of 1,000 plots below, and 0.1 s or less for
+the others. It took 12 s and 90 MB for three types of about 900 plots each. That step has no
+forecast, and its memory grows with the square of the largest type's number of plots.
+
 ## How large a forest it can take
 
-Before it counts or prints anything, the command forecasts each plan's memory. The limit is 4GB, and
-`--memory-limit` sets another, such as `500MB` or `16GB`, where 1GB is 1000MB. If any plan is over
-it, or has estimates that are too large to count exactly, the command names each one and exits with 2:
+Before it counts or prints anything, the command forecasts the memory of each plan in the file. The
+limit is 4GB, and `--memory-limit` sets another, such as `500MB` or `16GB`, where 1GB is 1000MB. If
+any plan is over it, or has estimates that are too large to count exactly, the command names each
+one and exits with 2:
 
     rehearse: plan "thorough": it's forecast to need 16.9GB, and the limit is 4GB
     rehearse: what helps: volumes in coarser units, the same share of each type, or a higher --memory-limit
@@ -102,10 +148,13 @@ files are accepted and the count finishes.
 - A volume, a cost, a number of plots or a percentage that isn't a plain number is never accepted,
   except that an empty number of plots is 0. A percentage is a hundredth of the number that's typed.
 - A memory limit that's accepted is a whole number of MB or GB, 1 or more, and has that value.
+- An `--at-least` that's accepted is a whole number, 1 or more, and has that value.
+- With `--suggest`, plans are never accepted if one's name counts as `suggested`.
 
 **Sizes**
-- No report is begun and nothing is counted unless every plan is refused, or can be counted exactly
-  and has a forecast within the limit.
+- No report is begun unless each of its plans is refused, or can be counted exactly and has a
+  forecast within the limit. Nothing is counted until that's known of every plan in the file.
+- The search only counts a plan that passes those checks, and never passes over one that fails them.
 - A run is only stopped as too large if some plan is. A refused plan never is. How good the forecast
   is, and where exact counting ends, are only tested.
 
@@ -124,6 +173,15 @@ files are accepted and the count finishes.
   in it, and together they hold every sample.
 - The variance, whose square root is the standard error, is exact.
 
+**The suggestion**
+- It meets `--at-least`, and is accurate often enough by a count of its own samples.
+- It's efficient, by the exact costs and standard errors of all the samples of every plan that meets
+  `--at-least`. So no cheaper one of those has a standard error as small.
+- The plans that are searched are efficient and in order of cost, and an efficient plan is only left
+  out for one that's equal in both. The one just before the suggestion isn't accurate often enough.
+- The report is on the file's plans and then the suggestion. Without `--suggest`, it's on the file's
+  plans alone.
+
 **The choice**
 - Every plan that isn't refused reaches the choice, with its own cost and share.
 - The plan that's named is one of them, and is accurate often enough by a count of its own samples.
@@ -137,7 +195,8 @@ The proofs rely on what Stet's libraries claim, such as for big numbers.
 
 Arithmetic overflow and indexes are checked, where they aren't proved safe. The library's greatest
 common divisor isn't proved, so each time that a fraction is reduced, as in adding up a cost or a
-variance, the program checks that its value is kept. A check that fails ends the run with 101.
+variance, or is put over a common denominator, the program checks that its value is kept. It also
+checks that the search ends with a suggestion. A check that fails ends the run with 101.
 
 ## What's only tested
 
@@ -147,11 +206,13 @@ variance, the program checks that its value is kept. A check that fails ends the
 - The forecast, and which plans are too large to count exactly.
 - The lines that name the plans that are too large, and the exit codes 2 and 3.
 - That the limit makes no difference to a report that's printed.
+- Which of two equal plans is efficient, how few plans the search tries and how long it takes, and
+  its lines on standard error.
 - Whether a spread is listed or banded, and how wide its bands are.
 - Turning the numbers into text: their labels and layout, the rounding, and the square root. That
   includes the report's first two lines, each row's share, and each plan's "yes" or "no".
 - That the order of the types makes little difference to the time.
 
 On small forests, the tests compare the whole printed report with one that's worked out from a list
-of every sample. They check large forests against formulas and a plain count. Running out of memory
-was only tried by hand.
+of every sample. They check large forests against formulas and a plain count, and suggestions
+against a comparison of every plan. Running out of memory was only tried by hand.
