@@ -78,8 +78,8 @@ pub fn of(menus: [Menu]) -> Frontier {
   claim is_frontier(result, menus, menus.size)
 
   var points: Frontier = [Frozen.of(Point { takes: [], cost: Nat.zero(), variance: Nat.zero() })]
-  prove covers(points, 0, 0)
   for at, menu in menus {
+    // Every plan for the types so far is matched or beaten by one of the points.
     invariant is_frontier(points, menus, at)
 
     spec earlier = points
@@ -98,11 +98,9 @@ fn extended(points: Frontier, menu: Menu) -> Frontier {
   for wanted in menu.fewest..menu.costs.size + 1 {
     invariant is_extension(kept, points, menu, wanted)
 
-    spec earlier = kept
     longer = points.map(point => Frozen.of(point.taking(wanted, menu)))
     prove every i in 0..points.size { longer[i].follows(points[i], wanted, menu) }
     kept = merged(kept, longer)
-    proof one_more_take(kept, earlier, longer, points, menu, wanted)
   }
 
   kept
@@ -126,9 +124,7 @@ fn merged(left: Frontier, right: Frontier) -> Frontier {
 
   var kept: Frontier = [], i = 0, j = 0
   while i < left.size or j < right.size {
-    invariant 0 <= i <= left.size and 0 <= j <= right.size
     invariant is_ordered(kept)
-    invariant every point in kept { left.has(point) or right.has(point) }
     invariant covers_all(kept, left[..i]) and covers_all(kept, right[..j])
     invariant if kept.last() is some(last) {
       (i == left.size or last.is_no_later(left[i]))

@@ -45,21 +45,6 @@ spec fn is_extension(kept: [Frozen<Point>], points: [Frozen<Point>], menu: Menu,
     }
 }
 
-proof fn one_more_take(
-  kept: [Frozen<Point>],
-  earlier: [Frozen<Point>],
-  longer: [Frozen<Point>],
-  points: [Frozen<Point>],
-  menu: Menu,
-  wanted: Int,
-) {
-  require wanted >= menu.fewest, is_extension(earlier, points, menu, wanted)
-  require longer.size == points.size
-  require every i in 0..points.size { longer[i].follows(points[i], wanted, menu) }
-  require is_merge(kept, earlier, longer)
-  claim is_extension(kept, points, menu, wanted + 1)
-}
-
 proof fn later_takes_add_nothing(takes: [Int], start: [Int], menus: [Menu], count: Int) {
   require 0 <= count <= start.size <= takes.size, takes[..start.size] == start
   decreases count
@@ -75,7 +60,6 @@ proof fn one_more_type(kept: [Frozen<Point>], points: [Frozen<Point>], menus: [M
   claim is_frontier(kept, menus, at + 1)
 
   prove every longer in kept { longer.is_true(menus, at + 1) } by {
-    prove longer.takes.size == at + 1
     later_takes_add_nothing(longer.takes, longer.takes[..at], menus, at)
   }
 
@@ -86,7 +70,5 @@ proof fn one_more_type(kept: [Frozen<Point>], points: [Frozen<Point>], menus: [M
   } by {
     spec start: List<Take> = takes[..at]
     later_takes_add_nothing(takes, start, menus, at)
-    prove is_offered(start, menus, at)
-    prove covers(points, cost_of(start, menus, at), variance_of(start, menus, at))
   }
 }

@@ -111,8 +111,6 @@ proof fn cost_is_scaled(
   require cost.is_ratio(amount, scale), cost.is_ratio(all.sum(), all.size * unit)
 
   claim is_type_cost(amount, scale, forest_type, wanted, unit)
-
-  equal_ratios(cost, amount, scale, all.sum(), all.size * unit)
 }
 
 proof fn variance_is_scaled(
@@ -125,21 +123,6 @@ proof fn variance_is_scaled(
   require exact.is_ratio(amount, scale),
     variance.is_type_variance(exact, forest_type.volumes(), wanted)
   claim is_type_variance(amount, scale, forest_type, wanted)
-
-  spec count = forest_type.plots.size
-  spec all = samples.totals(forest_type.volumes(), count, wanted)
-  equal_ratios(
-    exact,
-    amount,
-    scale,
-    samples.scatter(all) * count * count,
-    all.size * all.size * wanted * wanted,
-  )
-}
-
-proof fn equal_ratios(number: Fraction, top: Int, bottom: Int, other_top: Int, other_bottom: Int) {
-  require number.is_ratio(top, bottom), number.is_ratio(other_top, other_bottom)
-  claim top * other_bottom == other_top * bottom
 }
 
 proof fn add_means(a: Int, b: Int, scale: Int, firsts: [Int], seconds: [Int], unit: Int) {
@@ -268,8 +251,6 @@ proof fn compare_ratios(
   require scale > 0, a_bottom > 0, b_bottom > 0
   require a * a_bottom == a_top * scale, b * b_bottom == b_top * scale
   claim (a <= b) == (a_top * b_bottom <= b_top * a_bottom)
-
-  prove (b - a) * (a_bottom * b_bottom) == (b_top * a_bottom - a_top * b_bottom) * scale
 }
 
 // The menus' sums for these two plans compare as their samples do.
@@ -295,7 +276,6 @@ proof fn sums_compare(
   spec count = types.size
   spec unit = unit_of(types)
   samples.plain_scale_is_exact(types, takes)
-  samples.plain_scale_is_exact(types, other)
   sums_are_the_plans(menus, types, cost_scale, variance_scale, takes, count)
   sums_are_the_plans(menus, types, cost_scale, variance_scale, other, count)
 
@@ -361,5 +341,4 @@ proof fn frontier_is_efficient(
   }
 
   prove every i in 0..found.size { is_efficient(found[i].takes, types, least) }
-  prove every i in 1..found.size { not is_as_cheap(types, found[i].takes, found[i - 1].takes) }
 }

@@ -71,9 +71,7 @@ pub proof fn scatter_of_totals(values: [Int], size: Int) {
   sum_of_totals(values, count, size)
   squares_of_totals(values, count, size)
   share_with_a_plot(count, size)
-  prove values[..count] == values
   if count > 1 {
-    share_with_a_plot(count - 1, size - 1)
     scatter_by_shares(
       count,
       size,
@@ -83,9 +81,6 @@ pub proof fn scatter_of_totals(values: [Int], size: Int) {
       values.sum(),
       sum_of_squares(values),
     )
-  } else {
-    prove cross_products(values) == 0
-    prove scatter(all) == 0
   }
 }
 
