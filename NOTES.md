@@ -18,7 +18,7 @@ None.
 12. A blank column never changes which type a number of plots belongs to.
 13. The suggested plan is accurate often enough, by an exact count of its own samples.
 14. No cheaper plan that meets `--at-least` has a standard error as small as the suggested plan's.
-15. Without `--suggest`, the search changes nothing in a report.
+15. Without `--suggest`, there's no search, and the report is on the file's plans alone.
 16. No plan is counted, in the search or for the report, before it has passed the checks of size.
 
 ## Other rules that a user would notice

@@ -154,7 +154,7 @@ files are accepted and the count finishes.
 **Sizes**
 - No report is begun unless each of its plans is refused, or can be counted exactly and has a
   forecast within the limit. Nothing is counted until that's known of every plan in the file.
-- The search only counts a plan that passes those checks, and never passes over one that fails them.
+- The search only counts a plan that passes those checks, and it stops if one of them fails.
 - A run is only stopped as too large if some plan is. A refused plan never is. How good the forecast
   is, and where exact counting ends, are only tested.
 
