@@ -1,7 +1,12 @@
 # Notes
 
 ## Open questions about the spec
-None.
+**How should a percentage be scaled up when it isn't a whole number of plots?** The ticket for
+percentages says by 100 over the percentage, but that breaks SPEC.md's exact average (rule 3) whenever
+the plots are rounded up. 10% of 11 plots takes 2, and multiplying those by 10 estimates 20 plots'
+volume, which is 82% too high on average. So rule 3 is kept, and the factor is 100 over the
+percentage that's really taken: 11/2 here. Where nothing is rounded, that's the ticket's factor. To
+have the ticket's everywhere, the owner would have to give up rule 3 for these plans.
 
 ## Rules that must always hold
 1. No plot appears twice in a sample.
@@ -20,6 +25,10 @@ None.
 14. No cheaper plan that meets `--at-least` has a standard error as small as the suggested plan's.
 15. Without `--suggest`, there's no search, and the report is on the file's plans alone.
 16. No plan is counted, in the search or for the report, before it has passed the checks of size.
+17. A percentage never takes less than its share of a type's plots, and takes the fewest whole plots
+    that reach it.
+18. A plan's report depends only on the numbers of plots that it takes, whether they're written as
+    numbers or as percentages.
 
 ## Other rules that a user would notice
 - A refused plan doesn't stop the run. The report says why it's refused, and the other plans are
@@ -38,8 +47,11 @@ None.
   types, and no two plans. Letters that only look alike, such as a Latin and a Cyrillic a, differ.
 - The plots' columns may come in any order, and other columns are ignored. Empty rows are skipped.
 - Volumes and costs are 0 or more. A cost may have decimal places.
-- The plans' first column is `plan`. A type with no column, an empty cell or a 0 is skipped, so the
-  plan is refused. A column for a type that no plot has is a mistake in the file.
+- The plans' first column is `plan`. A type with no column, an empty cell, a 0 or 0% is skipped, so
+  the plan is refused. A column for a type that no plot has is a mistake in the file.
+- A cell of the plans with a % in it must be a percentage from 0% to 100%, with no space before the
+  sign. Anything else is a mistake on its line, even in a plan that would be refused. Any percentage
+  over 0% takes at least one plot.
 - A column of the plans whose heading and cells are all blank is ignored, even before `plan`. A cell
   is blank if nothing in it can be seen. Something under a blank heading is a mistake, on the first
   line that has one.
