@@ -86,6 +86,11 @@ pub fn Fraction.floor(self) -> Nat {
   (@numerator.div_rem(@denominator) else panic("a denominator isn't 0")).quotient
 }
 
+pub fn Fraction.ceiling(self) -> Nat {
+  parts = @numerator.div_rem(@denominator) else panic("a denominator isn't 0")
+  if parts.remainder.is_zero() { parts.quotient } else { parts.quotient.add(natural(1)) }
+}
+
 fn Fraction.reduced(self) -> Fraction {
   claim result.is_ratio(@numerator.value(), @denominator.value())
 
