@@ -548,6 +548,31 @@ test "the report is what it would be with a fit suggestion as the last row" (
   })
 }
 
+// Scaled up by 10, as the percentage alone would have it, the pine's 2 plots would stand for 20.
+test "a percentage that's rounded up still averages to the true volume" with scenarios {
+  rows = List.filled_by(11, i => "P{i},pine,{10 * i},1\n")
+  with_tool(() => {
+    write_file("plots", "plot,type,volume,cost\n{rows.join("")}")
+    write_file("plans", "plan,pine\ncruise,10%")
+    cruise = run_command("plots plans -t 10% -c 90%")
+    expect cruise.stdout.contains("with a true volume of 550\n")
+    expect cruise.stdout.contains("\nPlan cruise: pine 2 of 11\n")
+    expect cruise.stdout.contains("\n  Mean estimate         550\n")
+
+    write_file("plans", "plan,pine\ncruise,2")
+    expect run_command("plots plans -t 10% -c 90%") == cruise
+  })
+}
+
+test "a plan in percentages has the same checks of size" with scenarios {
+  with_tool(() => {
+    write_file("plots", large_plots)
+    write_file("plans", "plan,pine,fir,oak\nthorough,30%,29%,29%\n")  // 25, 18 and 14 plots.
+    expect run_command("plots plans -t 10% -c 90%")
+      == too_large([over_limit("thorough", "16.9GB", "4GB")])
+  })
+}
+
 test "a damaged file is read or refused, without a panic" (
   position: u16,
   new_byte: u8?,

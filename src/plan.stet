@@ -1,5 +1,7 @@
 // The plans that the team proposes, and which of them can be used.
 import ./forest { Forest, ForestType }
+import ./fraction { Fraction }
+import ./percent { Percent }
 import ./sheet { Name, Row, Sheet }
 
 pub type Take = Int where it >= 0
@@ -26,7 +28,7 @@ spec fn Refusal.is_true_of(self, forest_type: ForestType, taken: Int) -> Bool {
 pub spec fn Plan.is_read_from(self, row: Row, headings: [Name], forest: Forest) -> Bool {
   @name == row.cell(name_column(headings))
     and @takes.size == forest.types.size
-    and every i in 0..@takes.size { is_take(@takes[i], row, headings, forest.types[i].name) }
+    and every i in 0..@takes.size { is_take(@takes[i], row, headings, forest.types[i]) }
 }
 
 // The plans' names are in the first column that has a heading.
@@ -34,16 +36,32 @@ spec fn name_column(headings: [Name]) -> Int {
   headings.find_where(heading => heading.key.size > 0) else 0
 }
 
-spec fn is_take(wanted: Int, row: Row, headings: [Name], type_name: Name) -> Bool {
+spec fn is_take(wanted: Int, row: Row, headings: [Name], forest_type: ForestType) -> Bool {
   start = name_column(headings) + 1
-  (wanted == 0 or any column in start..headings.size { headings[column].key == type_name.key })
+  key = forest_type.name.key
+  (wanted == 0 or any column in start..headings.size { headings[column].key == key })
     and every column in start..headings.size {
-      if headings[column].key == type_name.key { is_written(wanted, row.cell(column)) }
+      if headings[column].key == key {
+        is_written(wanted, row.cell(column), forest_type.plots.size)
+      }
     }
 }
 
-spec fn is_written(wanted: Int, cell: [u8]) -> Bool {
-  if cell.size == 0 { wanted == 0 } else { cell.parse_digits(10) == wanted }
+// The cell is empty, or is a number of plots, or is a percentage of the `available` ones.
+spec fn is_written(wanted: Int, cell: [u8], available: Int) -> Bool {
+  last = cell.last() else return wanted == 0
+  if last != '%' { return cell.parse_digits(10) == wanted }
+
+  any number: Fraction {
+    number.is_written_as(cell[..cell.size - 1]) and is_percentage(wanted, number, available)
+  }
+}
+
+// `number` is 100 or less. `wanted` plots reach that percentage of them, and one fewer wouldn't.
+spec fn is_percentage(wanted: Int, number: Fraction, available: Int) -> Bool {
+  top = number.numerator.value()
+  bottom = 100 * number.denominator.value()
+  top <= bottom and (wanted - 1) * bottom < available * top <= wanted * bottom
 }
 
 // Reads CSV whose first column names the plans, and whose others are named after forest types.
@@ -82,8 +100,8 @@ pub fn parse_all(text: Str, forest: Forest, reserved: Str? = none) -> List<Plan>
     invariant found.size == at
       and every i in 0..at { found[i].is_read_from(plans.rows[i], headings, forest) }
 
-    takes = takes_in(row, columns)
-    prove every i in 0..takes.size { is_take(takes[i], row, headings, forest.types[i].name) }
+    takes = takes_in(row, columns, forest)
+    prove every i in 0..takes.size { is_take(takes[i], row, headings, forest.types[i]) }
 
     found.push(Plan { name: plan_names[at].typed, takes })
   }
@@ -142,23 +160,40 @@ fn type_columns(header: Row, headings: [Name], start: Size, forest: Forest) -> L
   columns
 }
 
-fn takes_in(row: Row, columns: [Int?]) -> List<Take> {
+fn takes_in(row: Row, columns: [Int?], forest: Forest) -> List<Take> {
+  require columns.size == forest.types.size
   claim if succeeds {
     result.size == columns.size and every i in 0..columns.size {
-      if columns[i] is some(at) { is_written(result[i], row.cell(at)) } else { result[i] == 0 }
+      if columns[i] is some(at) {
+        is_written(result[i], row.cell(at), forest.types[i].plots.size)
+      } else {
+        result[i] == 0
+      }
     }
   }
 
   var takes = List<Take>()
-  for column in columns { takes.push(take_in(row, column)) }
+  for i, column in columns { takes.push(take_in(row, column, forest.types[i].plots.size)) }
 
   takes
 }
 
 // A type with no column, or with an empty cell, is skipped.
-fn take_in(row: Row, column: Int?) -> Take {
+fn take_in(row: Row, column: Int?, available: Size) -> Take {
   at = column else return 0
-  if row.cells[at].is_empty() { 0 } else { row.whole_number(at, "a number of plots") }
+  cell = row.cells[at]
+  if cell.is_empty() { return 0 }
+  if not cell.has('%') { return row.whole_number(at, "a number of plots") }
+
+  if Percent.read(cell) is not some(percent) or percent.is_over_100() {
+    fail row.mistake(
+      "a percentage must be from 0% to 100%, such as 25% or 12.5%, but is \"{cell}\""
+    )
+  }
+
+  // Only the number of plots is kept. Scaling up by the percentage as it's typed would overestimate
+  // whenever this rounds up.
+  percent.of(available)
 }
 
 // Why the plan can't be used, if it can't.

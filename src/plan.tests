@@ -16,7 +16,8 @@ test "columns are matched with forest types by name" {
 }
 
 test "a plan that skips a type is refused, however it skips it" {
-  text = each("plan,pine,oak\nA,1,0", "plan,pine,oak\nA,1,", "plan,pine\nA,1")
+  text =
+    each("plan,pine,oak\nA,1,0", "plan,pine,oak\nA,1,", "plan,pine\nA,1", "plan,pine,oak\nA,1,0%")
   expect refusal_of(text) == :skips("oak")
 }
 
@@ -33,6 +34,41 @@ test "a mistake is explained" {
   expect mistake_in("plan,oak\nA,1\na,1") == `3: plan "a" is already on line 2`
   expect mistake_in("plan,oak\nA,-1")
     == `2: a number of plots must be a whole number, 0 or more, but is "-1"`
+}
+
+test "a percentage is of its own type's plots, whatever order the columns are in" {
+  expect parse_all("plan,oak,,pine\nA,100%,,100%\nB,.5%,, 50.0% \nC,7,,50.1%", small_forest()) == [
+    Plan { name: "A", takes: [2, 1] },
+    Plan { name: "B", takes: [1, 1] },
+    Plan { name: "C", takes: [2, 7] },
+  ]
+}
+
+test "a bad percentage is a mistake, even in a plan that would be refused" {
+  cell = each(
+    "%",
+    ".%",
+    "-5%",
+    "-0%",
+    "+5%",
+    "25%%",
+    "%25",
+    "2%5",
+    "25 %",
+    "1e1%",
+    "1.2.3%",
+    "101%",
+    "100.0000000000000000000001%",
+    "99999999999999999999999%",
+  )
+  expect mistake_in("plan,pine,oak\nA,50%,1\nB,0,{cell}")
+    == "3: a percentage must be from 0% to 100%, such as 25% or 12.5%, but is \"{cell}\""
+}
+
+test "a number without the sign is a number of plots" {
+  expect refusal_of("plan,pine,oak\nA,25,25%") == :too_few_plots("pine", 25, 2)
+  expect mistake_in("plan,pine,oak\nA,0.25,25%")
+    == `2: a number of plots must be a whole number, 0 or more, but is "0.25"`
 }
 
 type Species = pine | oak | elm
