@@ -1,0 +1,16 @@
+plot,type,volume,cost
+P1,pine,40,2
+P2,pine,44,3
+P3,pine,48,2
+P4,pine,52,3
+P5,pine,36,2
+P6,pine,60,3
+P7,pine,44,2
+P8,pine,56,3
+P9,pine,41,2
+P10,pine,39,3
+P11,pine,50,2
+O1,oak,10,5
+O2,oak,25,6
+O3,oak,31,10
+O4,oak,18,7
