@@ -3,8 +3,16 @@
 import ./listing
 import ./trials { Stand, parts }
 
-// A plan for up to four types. Its flaw is in the type at `flawed`.
-pub data Proposal { choices: [u8; 4], flaw: Flaw?, flawed: u8 }
+// A plan for up to four types. Its flaw is in the type at `flawed`. A type that has an intensity
+// goes by that, and not by its choice.
+pub data Proposal {
+  choices: [u8; 4],
+  flaw: Flaw?,
+  flawed: u8,
+  intensities: [Intensity?; 4] = [none, none, none, none],
+}
+
+pub type Intensity = Int where 1 <= it <= 1000  // In tenths of a percent.
 pub type Flaw = skips | wants_too_many
 pub type Proposals = List<Proposal> where 1 <= it.size <= 4
 
@@ -21,7 +29,16 @@ pub fn Goal.options(self) -> Text {
 fn typed(tenths: Int) -> Text { "{tenths / 10}.{tenths % 10}%" }
 
 fn Proposal.applied(self, stands: [Stand]) -> List<Stand> {
-  List.filled_by(stands.size, i => Stand { ..stands[i], choice: @choices[i] })
+  List.filled_by(stands.size, i => {
+    tenths = @intensities[i] else return Stand { ..stands[i], choice: @choices[i] }
+    Stand { ..stands[i], choice: u8(fewest_reaching(tenths, stands[i].plots.size) - 1) }
+  })
+}
+
+fn fewest_reaching(tenths: Intensity, available: Int) -> Int {
+  var taken = 0
+  while 1000 * taken < tenths * available { taken += 1 }
+  taken
 }
 
 fn Proposal.takes(self, stands: [Stand]) -> List<Int> {
@@ -34,11 +51,19 @@ fn Proposal.takes(self, stands: [Stand]) -> List<Int> {
   takes
 }
 
+// Too many plots can only be written as a number.
+fn Proposal.cells(self, stands: [Stand]) -> List<Text> {
+  takes = @takes(stands)
+  List.filled_by(stands.size, i => match @intensities[i] {
+    some(_) if takes[i] == 0 => "0%"
+    some(tenths) if takes[i] <= stands[i].plots.size => typed(tenths)
+    else => "{takes[i]}"
+  })
+}
+
 pub fn plans_file(stands: [Stand], proposals: [Proposal]) -> Text {
   var file = "plan,{List.filled_by(stands.size, i => "t{i}").join(",")}\n"
-  for number, proposal in proposals {
-    file.add("{number},{proposal.takes(stands).map(wanted => "{wanted}").join(",")}\n")
-  }
+  for number, proposal in proposals { file.add("{number},{proposal.cells(stands).join(",")}\n") }
 
   file
 }

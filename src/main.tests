@@ -313,17 +313,28 @@ test "the whole report matches on a hundred drawn forests" with scenarios {
   })
 
   flaws: List<expected.Flaw?> = [none, none, none, none, :skips, :wants_too_many]
-  proposals = List.filled_by(4, _ => Proposal {
+  var proposals = List.filled_by(4, _ => Proposal {
     choices: [u8(rng.below(60)), u8(rng.below(60)), u8(rng.below(60)), u8(rng.below(60))],
     flaw: flaws[rng.below(flaws.size)],
     flawed: u8(rng.below(12)),
   })
 
-  check_report(stands, proposals, Goal {
+  goal = Goal {
     tolerance: rng.below(400),
     confidence: rng.below(1001),
     lists_all: rng.below(4) == 0,
-  })
+  }
+
+  // Each is tried again with most of its cells as percentages.
+  if each(false, true) {
+    for edit proposal in proposals {
+      for edit intensity in proposal.intensities {
+        if rng.below(4) > 0 { intensity = expected.Intensity(1 + rng.below(1000)) }
+      }
+    }
+  }
+
+  check_report(stands, proposals, goal)
 }
 
 // Generated forests seldom have enough different estimates for bands.
