@@ -180,6 +180,10 @@ fn takes_in(row: Row, columns: [Int?], forest: Forest) -> List<Take> {
 
 // A type with no column, or with an empty cell, is skipped.
 fn take_in(row: Row, column: Int?, available: Size) -> Take {
+  claim if succeeds {
+    if column is some(found) { is_written(result, row.cell(found), available) } else { result == 0 }
+  }
+
   at = column else return 0
   cell = row.cells[at]
   if cell.is_empty() { return 0 }
