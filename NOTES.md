@@ -51,7 +51,7 @@ have the ticket's everywhere, the owner would have to give up rule 3 for these p
   the plan is refused. A column for a type that no plot has is a mistake in the file.
 - A cell of the plans with a % in it must be a percentage from 0% to 100%, with no space before the
   sign. Anything else is a mistake on its line, even in a plan that would be refused. Any percentage
-  over 0% takes at least one plot.
+  over 0% takes at least one plot. As with `--tolerance`, it may have up to 5,000 digits.
 - A column of the plans whose heading and cells are all blank is ignored, even before `plan`. A cell
   is blank if nothing in it can be seen. Something under a blank heading is a mistake, on the first
   line that has one.

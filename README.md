@@ -39,6 +39,23 @@ estimates are listed, as exact fractions. More are grouped into bands, unless yo
 
 The system may instead kill a run that takes too much memory, which a shell shows as 137.
 
+## Plans in percentages
+
+A cell of the plans may be a percentage of its type's plots, from `0%` to `100%`, and a row may mix
+percentages and numbers. The share is worked out exactly, and then rounded up to a whole plot. With
+the example's plots, these plans get the headings on the right:
+
+    plan,pine,oak
+    half,50%,50%                   Plan half: pine 2 of 4, oak 2 of 3
+    mixed,62.5%,1                  Plan mixed: pine 3 of 4, oak 1 of 3
+
+`0%` skips the type, so the plan is refused. A number without the sign is a number of plots, so
+`0.25` is a mistake.
+
+**A type is scaled up by the share that's really taken.** That's 100 over the percentage, unless the
+plots were rounded up. So `half` multiplies its pine by 2, but its oak by 3/2, since it measures two
+of the three plots. Doubling those would make the oak a third too high on average.
+
 ## Suggesting a plan
 
 `--suggest` searches for a plan, and reports it as if it were the last row of the plans, named
@@ -145,6 +162,9 @@ files are accepted and the count finishes.
 - Each row of the plans gives one plan, with a name of its own, which takes from each type what's
   written under that type's name, whatever blank columns there are. Plans with something under a
   blank heading are never accepted.
+- A percentage in the plans takes at least that share of its type's plots, and the fewest whole plots
+  that reach it. One that's over 100% is never accepted. All that's proved below, such as the exact
+  mean, holds for these plans too.
 - A volume, a cost, a number of plots or a percentage that isn't a plain number is never accepted,
   except that an empty number of plots is 0. A percentage is a hundredth of the number that's typed.
 - A memory limit that's accepted is a whole number of MB or GB, 1 or more, and has that value.
