@@ -152,9 +152,9 @@ Times vary a lot between machines, and the slow rows have been up to four times 
 
 ## What's proved
 
-The proofs start from the files' cells and the two percentages as they're typed, and end at the
-exact numbers that are handed over to be printed. They hold for every forest and plan, whenever the
-files are accepted and the count finishes.
+The proofs start from the files' cells and the options' values as they're typed, and end at the
+exact numbers that are worked out. Printing those is only tested. The proofs hold for every forest
+and plan, whenever the files are accepted and the count finishes.
 
 **Reading**
 - Each row of the plots counts exactly once, under its own type, with the volume and the cost that
@@ -163,22 +163,26 @@ files are accepted and the count finishes.
   written under that type's name, whatever blank columns there are. Plans with something under a
   blank heading are never accepted.
 - A percentage in the plans takes at least that share of its type's plots, and the fewest whole plots
-  that reach it. One that's over 100% is never accepted. All that's proved below, such as the exact
-  mean, holds for these plans too.
+  that reach it. One that's over 100% is never accepted.
 - A volume, a cost, a number of plots or a percentage that isn't a plain number is never accepted,
   except that an empty number of plots is 0. A percentage is a hundredth of the number that's typed.
 - A memory limit that's accepted is a whole number of MB or GB, 1 or more, and has that value.
 - An `--at-least` that's accepted is a whole number, 1 or more, and has that value.
-- With `--suggest`, plans are never accepted if one's name counts as `suggested`.
+- With `--suggest`, a plans file that has a plan named `suggested` is never accepted.
 
 **Sizes**
 - No report is begun unless each of its plans is refused, or can be counted exactly and has a
   forecast within the limit. Nothing is counted until that's known of every plan in the file.
 - The search only counts a plan that passes those checks, and it stops if one of them fails.
-- A run is only stopped as too large if some plan is. A refused plan never is. How good the forecast
-  is, and where exact counting ends, are only tested.
+- A run is only stopped as too large if a plan in the file, or one that the search tries, fails those
+  checks. A refused plan never fails them.
 
 **Each plan**
+
+These hold when each type is scaled up by (plots in the type / plots taken), even in a plan that's
+written in percentages. If a percentage was rounded up, they don't hold for a survey that scales up
+by 100 over that percentage.
+
 - It's refused just when it skips a type, or wants more plots than a type has. The reason is true of
   the type that it names.
 - No plot appears twice in a sample, and every possible sample is counted once, under its own
@@ -195,18 +199,18 @@ files are accepted and the count finishes.
 
 **The suggestion**
 - It meets `--at-least`, and is accurate often enough by a count of its own samples.
-- It's efficient, by the exact costs and standard errors of all the samples of every plan that meets
-  `--at-least`. So no cheaper one of those has a standard error as small.
-- The plans that are searched are efficient and in order of cost, and an efficient plan is only left
-  out for one that's equal in both. The one just before the suggestion isn't accurate often enough.
-- The report is on the file's plans and then the suggestion. Without `--suggest`, it's on the file's
-  plans alone.
+- It's efficient among all the plans that meet `--at-least`. So no cheaper one of those has a
+  standard error as small, though one may still be accurate often enough.
+- The search has all of those efficient plans to pick from, in order of cost, except that plans with
+  the same cost and standard error count as one. The one just before the suggestion isn't accurate
+  often enough.
 
 **The choice**
-- Every plan that isn't refused reaches the choice, with its own cost and share.
+- The plans that are compared are the file's, and then the suggestion if `--suggest` is given. Each
+  one that isn't refused competes, with its own cost and share of samples within tolerance.
 - The plan that's named is one of them, and is accurate often enough by a count of its own samples.
-- If any plan is accurate often enough then one is named, and no such plan costs less. Of equally
-  cheap ones it's the most accurate, and then the first.
+- If any of them is accurate often enough, the cheapest of those is named. Of equally cheap ones it's
+  the most accurate, and then the first.
 - Once the report is written, the exit code is 0 if a plan is named, and 1 if none is.
 
 The proofs rely on what Stet's libraries claim, such as for big numbers.
@@ -223,14 +227,15 @@ checks that the search ends with a suggestion. A check that fails ends the run w
 - Splitting the files into rows and cells, and the command line into its options.
 - Which spellings count as the same name, or as blank.
 - That good files, percentages and limits are accepted, and the wording of mistakes and refusals.
-- The forecast, and which plans are too large to count exactly.
+- How good the forecast is, and which plans are too large to count exactly.
 - The lines that name the plans that are too large, and the exit codes 2 and 3.
 - That the limit makes no difference to a report that's printed.
 - Which of two equal plans is efficient, how few plans the search tries and how long it takes, and
   its lines on standard error.
 - Whether a spread is listed or banded, and how wide its bands are.
-- Turning the numbers into text: their labels and layout, the rounding, and the square root. That
-  includes the report's first two lines, each row's share, and each plan's "yes" or "no".
+- Printing the report: that each plan appears with its own numbers, their labels and layout, the
+  rounding, and the square root. That includes the report's first two lines, each row's share, and
+  each plan's "yes" or "no".
 - That the order of the types makes little difference to the time.
 
 On small forests, the tests compare the whole printed report with one that's worked out from a list
