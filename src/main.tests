@@ -109,6 +109,44 @@ test "something in a column with no heading is a mistake" with scenarios {
   })
 }
 
+fn noted_plots(second: Str, third: Str, fourth: Str) -> Text {
+  """
+    plot,type,volume,cost,notes
+    P1,pine,40,2,steep
+    P2,pine,50,2,{second}
+    P3,pine,90,2,{third}
+    P4,pine,60,2,{fourth}
+    P5,pine,45,2,
+    """
+}
+
+test "ditto marks don't hide the plots between them" with scenarios {
+  with_tool(() => {
+    write_file("plots", noted_plots(`"`, "wet", `"`))
+    write_file("plans", "plan,pine\nA,2\n")
+    expect run_command("plots plans -t 10% -c 90%")
+      == error("plots: line 3: a quoted cell runs past the end of this line")
+  })
+}
+
+test "a plan's name can't run over two lines" with scenarios {
+  with_tool(() => {
+    write_file("plans", "plan,pine\r\nA,2\r\n\r\n\"all\r\nfive\",5\r\n")
+    expect run_command("plots plans -t 10% -c 90%")
+      == error("plans: line 4: a quoted cell runs past the end of this line")
+  })
+}
+
+test "quotes that close on their own line hide nothing" with scenarios {
+  with_tool(() => {
+    write_file("plots", noted_plots(`""""`, `"wet, 12"" deep"`, `""""`))
+    write_file("plans", "plan,pine\nA,2\n")
+    run = run_command("plots plans -t 10% -c 90%")
+    expect run.exit_code == 1
+    expect run.stdout.starts_with("Forest: 5 plots of 1 type, with a true volume of 285\n")
+  })
+}
+
 const advice = "rehearse: what helps: volumes in coarser units, the same share of each type, or a higher --memory-limit\n"
 
 fn too_large(lines: [Text]) -> CommandResult {
