@@ -69,3 +69,63 @@ test "a name that can't be seen is no name" (blank: Disguise) {
     message: "the plot has no forest type",
   }
 }
+
+// Cells as they're typed, and as they're read.
+const closed_cells: List<(Text, Text)> = [
+  ("", ""),
+  (" wet ", "wet"),
+  (`""`, ""),
+  (`""""`, `"`),
+  (`"wet, 12"" deep"`, `wet, 12" deep`),
+]
+
+// Cells whose quote is still open where their line ends.
+const open_cells: List<Text> = [`"`, `" `, `"wet`, `"wet, 12"" deep`, `"""`, "\"a\rb\""]
+
+// A line of two cells. If it has an open one, that takes the place of the second.
+data Typed { first: u8, second: u8, open: u8?, has_cr: Bool }
+
+test "the first quote that's left open is the mistake, or else each filled line is a row" (
+  lines: List<Typed>,
+) {
+  var text = "", rows = List<Row>(), open_lines = List<Int>()
+  for at, line in lines {
+    first = closed_cells[Int(line.first) % closed_cells.size]
+    second = closed_cells[Int(line.second) % closed_cells.size]
+    last = if line.open is some(which) {
+      open_cells[Int(which) % open_cells.size]
+    } else {
+      second.0
+    }
+
+    text.add("{first.0},{last}{if line.has_cr { "\r\n" } else { "\n" }}")
+    if line.open is not none { open_lines.push(at + 1) }
+    if first.1 != "" or second.1 != "" {
+      rows.push(Row { line: at + 1, cells: [first.1, second.1] })
+    }
+  }
+
+  if open_lines.first() is some(line) {
+    refused = Sheet.parse(text) catch e {
+      expect e == Mistake { line, message: "a quoted cell runs past the end of this line" }
+      return
+    }
+
+    panic("a file of {refused.rows.size} rows was accepted")
+  }
+
+  expect filled_rows(text) == rows
+}
+
+test "in every short file that's accepted, no line is swallowed by another" {
+  pieces: [Str; 5] = ["a", ",", `"`, "\n", "\r"]
+  for number in 0..5.pow(7) {
+    text = List.filled_by(7, place => pieces[number / 5.pow(place) % 5]).join("")
+    file = Sheet.parse(text) catch _ { continue }
+    rows = [file.header] + file.rows
+    for at, line in text.replace("\r\n", "\n").replace("\r", "\n").lines() {
+      letters = rows.filter(row => row.line == at + 1).sum(row => row.cells.join("").count("a"))
+      expect (text, letters) == (text, line.count("a"))
+    }
+  }
+}
