@@ -29,6 +29,8 @@ have the ticket's everywhere, the owner would have to give up rule 3 for these p
     that reach it.
 18. A plan's report depends only on the numbers of plots that it takes, whether they're written as
     numbers or as percentages.
+19. A line of either file is never swallowed by another: each filled line is its own row, or the file
+    is refused.
 
 ## Other rules that a user would notice
 - A refused plan doesn't stop the run. The report says why it's refused, and the other plans are
@@ -46,6 +48,8 @@ have the ticket's everywhere, the owner would have to give up rule 3 for these p
   Any run of spaces between words counts as one. No two plots may share a name, even in different
   types, and no two plans. Letters that only look alike, such as a Latin and a Cyrillic a, differ.
 - The plots' columns may come in any order, and other columns are ignored. Empty rows are skipped.
+- A line break in a cell is an LF or a CR, even a lone one. The mistake is on the first line that has
+  a quote still open at its end, whether or not a later line closes it.
 - Volumes and costs are 0 or more. A cost may have decimal places.
 - The plans' first column is `plan`. A type with no column, an empty cell, a 0 or 0% is skipped, so
   the plan is refused. A column for a type that no plot has is a mistake in the file.

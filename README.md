@@ -23,6 +23,10 @@ The plans say how many plots to take from each type, and their blank columns are
     P1,pine,40,2                   quick,1,1
     O1,oak,10,5                    careful,3,2
 
+**Each row has to be on one line.** A cell with a line break in it is a mistake, even in a heading or
+an ignored column, since it can't be told from two ditto marks (a lone `"`) with plots between them.
+Quotes that close on their own line are fine, so write a ditto mark as `""""`.
+
 A sample's estimate is each type's sampled volume, times (plots in the type / plots taken), added
 over the types. A plan's cost is the average walking cost of its samples. Up to 40 different
 estimates are listed, as exact fractions. More are grouped into bands, unless you pass
@@ -224,7 +228,8 @@ checks that the search ends with a suggestion. A check that fails ends the run w
 
 ## What's only tested
 
-- Splitting the files into rows and cells, and the command line into its options.
+- Splitting the files into rows and cells, so that no line is swallowed by another, and the command
+  line into its options.
 - Which spellings count as the same name, or as blank.
 - That good files, percentages and limits are accepted, and the wording of mistakes and refusals.
 - How good the forecast is, and which plans are too large to count exactly.

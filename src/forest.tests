@@ -38,6 +38,12 @@ test "a mistake in the header is explained" {
   expect mistake_in_rows("") == "1: there are no plots below the header"
 }
 
+test "a line break is a mistake in a heading, or in a cell that has nothing else" {
+  message = "a quoted cell runs past the end of this line"
+  expect mistake_in("plot,type,volume,cost,\"long\nnotes\"\na,oak,1,1,") == "1: {message}"
+  expect mistake_in_rows("a,oak,1,1\n,,,\"\n\"") == "3: {message}"
+}
+
 test "a mistake in a row is explained" {
   expect mistake_in_rows("a,oak,1") == "2: expected 4 cells, but found 3"
   expect mistake_in_rows("a,oak,1,250,3") == "2: expected 4 cells, but found 5"
@@ -46,7 +52,7 @@ test "a mistake in a row is explained" {
   expect mistake_in_rows("a,oak,9223372036854775808,1") == "2: the volume is too large"
   expect mistake_in_rows("a,oak,1,-1")
     == `2: the cost must be a number such as 12 or 7.5, but is "-1"`
-  expect Forest.parse("plot,type,volume,cost\n\"a,oak,1,1") fails Mistake { line: 2, .. }
+  expect mistake_in_rows("\"a,oak,1,1") == "2: a quote isn't closed"
 
   volume = each("", "1.5", "-1", "many")
   expect mistake_in_rows("a,oak,{volume},1")

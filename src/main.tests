@@ -235,7 +235,7 @@ test "each plan that's too large has one line, in the file's order" with scenari
       "plans",
       """
         plan,pine,fir,oak,elm
-        "z\nz",1,1,47,1
+        "z\u{b}z",1,1,47,1
         fine,25,18,14,1
         greedy,25,18,14,2
         all,83,61,47,1
@@ -243,7 +243,7 @@ test "each plan that's too large has one line, in the file's order" with scenari
         """,
     )
     expect run_command("plots plans -t 1% -c 0% --memory-limit 1MB --every-estimate") == too_large([
-      over_limit(`z\x0az`, "2MB", "1MB"),
+      over_limit(`z\x0bz`, "2MB", "1MB"),
       uncountable("fine"),
       over_limit("a", "566MB", "1MB"),
     ])
@@ -264,7 +264,7 @@ test "mistakes come before sizes" with scenarios {
 
 test "a name can't drive the terminal" with scenarios {
   with_tool(() => {
-    write_file("plans", "plan,pine,oak\n\"a\u{1b}[2J\nb\",4,3")
+    write_file("plans", "plan,pine,oak\n\"a\u{1b}[2J\u{b}b\",4,3")
     expect run_command("plots plans -t 0% -c 100%").stdout
       .contains("often enough: a\u{fffd}[2J\u{fffd}b\n")
   })

@@ -38,10 +38,7 @@ fn key_of(typed: Str) -> Text {
 }
 
 pub fn Sheet.parse(text: Str) -> Sheet {
-  var rows = filled_rows(text) catch e {
-    fail Mistake { line: e.line, message: e.kind.message().text() }
-  }
-
+  var rows = filled_rows(text)
   if rows.is_empty() { fail Mistake { line: 1, message: "the file is empty" } }
 
   header = rows.remove(0)
@@ -56,13 +53,31 @@ pub fn Sheet.parse(text: Str) -> Sheet {
 
 // Spreadsheets often save rows of empty cells, which are left out here.
 fn filled_rows(text: Str) -> List<Row> {
-  var reader = csv.reader(text, ','), rows = List<Row>()
-  while reader.next() {
-    cells = reader.row.map(cell => copy unicode.trim(cell))
-    if cells.any(cell => not cell.is_empty()) { rows.push(Row { line: reader.line, cells }) }
+  lines = text.lines()
+  var rows = List<Row>()
+  for at, line in lines {
+    row = Row.read(line, at + 1, has_break: at + 1 < lines.size or text.ends_with("\n"))
+    if row.cells.any(cell => not cell.is_empty()) { rows.push(row) }
   }
 
   rows
+}
+
+const runs_past = "a quoted cell runs past the end of this line"
+
+// Each line is read alone. CSV would make one cell of all that's between two ditto marks.
+fn Row.read(typed: Str, line: Int, has_break: Bool) -> Row {
+  // Unlike `csv.reader`, this keeps a byte order mark, which only belongs on the first line.
+  var reader = csv.reader_with_blank_lines(typed, ',')
+  _ = reader.next() catch e {
+    if e.kind == :unclosed_quote and has_break { fail Mistake { line, message: runs_past } }
+    fail Mistake { line, message: e.kind.message().text() }
+  }
+
+  // A lone CR is a line break too, though it only gets this far in quotes.
+  if typed.has('\r') { fail Mistake { line, message: runs_past } }
+
+  Row { line, cells: reader.row.map(cell => copy unicode.trim(cell)) }
 }
 
 pub fn Row.mistake(self, take message: Text) -> Mistake { Mistake { line: @line, message } }

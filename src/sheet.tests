@@ -10,8 +10,8 @@ const gaps: List<Text> = [
   " ",
   "  ",
   "\t",
-  "\n",
-  " \r\n",
+  "\u{b}",
+  " \u{2028}",
   "\u{a0}",
   "\u{2009}",
   "\u{202f}",
