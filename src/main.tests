@@ -137,13 +137,14 @@ test "a plan's name can't run over two lines" with scenarios {
   })
 }
 
+const quoted_report: [u8] = embed "../test/factors/quoted.txt"
+
 test "quotes that close on their own line hide nothing" with scenarios {
   with_tool(() => {
     write_file("plots", noted_plots(`""""`, `"wet, 12"" deep"`, `""""`))
     write_file("plans", "plan,pine\nA,2\n")
-    run = run_command("plots plans -t 10% -c 90%")
-    expect run.exit_code == 1
-    expect run.stdout.starts_with("Forest: 5 plots of 1 type, with a true volume of 285\n")
+    expect run_command("plots plans -t 10% -c 90%")
+      == CommandResult { exit_code: 1, stdout: quoted_report.utf8_lossy() }
   })
 }
 
@@ -681,6 +682,17 @@ test "a percentage that's rounded up still averages to the true volume" with sce
 
     write_file("plans", "plan,pine\ncruise,2")
     expect run_command("plots plans -t 10% -c 90%") == cruise
+  })
+}
+
+const cruise_report: [u8] = embed "../test/factors/cruise.txt"
+
+test "a plan that isn't refused says what to scale each type up by" with scenarios {
+  with_tool(() => {
+    write_file("plots", eleven_pines)
+    write_file("plans", "plan,pine,oak\ncruise,10%,100%\nno oak,10%,0%\nhalf,50%,50%\n")
+    expect run_command("plots plans -t 20% -c 90%")
+      == CommandResult { stdout: cruise_report.utf8_lossy() }
   })
 }
 
