@@ -130,7 +130,10 @@ fn rehearsed(stands: [Stand], number: Int, goal: Goal, edit entrants: List<Entra
     })
   }
 
+  factors =
+    List.filled_by(stands.size, i => "t{i} {exact(stands[i].plots.size, stands[i].wanted())}")
   summary: List<Text> = [
+    "Scale up by {factors.join(", ")}",
     "Possible samples {samples}",
     "Too low {low} ({share(low, samples)})",
     "Within tolerance {hits} ({share(hits, samples)})",

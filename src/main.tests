@@ -4,6 +4,7 @@ import server/scenarios { CommandResult, run_command, start_command, write_file 
 import ./every_plan
 import ./expected { Goal, Proposal, Proposals }
 import ./fraction
+import ./listing
 import ./trials { Stands }
 
 const example_plots: [u8] = embed "../examples/plots.csv"
@@ -693,6 +694,45 @@ test "a plan that isn't refused says what to scale each type up by" with scenari
     write_file("plans", "plan,pine,oak\ncruise,10%,100%\nno oak,10%,0%\nhalf,50%,50%\n")
     expect run_command("plots plans -t 20% -c 90%")
       == CommandResult { stdout: cruise_report.utf8_lossy() }
+  })
+}
+
+// Reads a number such as 3, 1/2 or 5 1/2, in 60ths.
+fn in_parts(words: [Str]) -> Int {
+  words.sum(word => {
+    (top, bottom) = word.cut('/')
+    numerator = top.to_int() else panic("that's a number")
+    numerator * trials.parts / ((bottom else "1").to_int() else panic("so is that"))
+  })
+}
+
+test "a crew that multiplies by the report's factors gets the report's estimates" (stands: Stands)
+    with scenarios {
+  // The plans' columns are in the opposite order to the types.
+  names = List.filled_by(stands.size, i => "t{i}")
+  cells = trials.takes_of(stands).map(wanted => "{wanted}")
+  with_tool(() => {
+    write_file("plots", trials.plots_file(stands))
+    write_file("plans", "plan,{names.reversed().join(",")}\nA,{cells.reversed().join(",")}")
+    run = run_command("plots plans -t 1% -c 0% --every-estimate")
+    lines = run.stdout.lines()
+    factors = lines[4].strip_prefix("  Scale up by") else panic("the report gives no factors")
+
+    var estimates: List<Int> = [0]
+    for i, factor in factors.split(',').list() {
+      words = factor.words().list()
+      expect words[0] == names[i]
+      totals = listing.totals(stands[i].plots.map(plot => Int(plot.volume)), stands[i].wanted())
+      estimates = listing.sums(estimates, totals.map(total => total * in_parts(words[1..])))
+    }
+
+    heading = lines.find_where(line => line.starts_with("  Estimate")) else panic("there's a table")
+    printed = lines[heading + 1..lines.size - 3].map(line => {
+      words = line.words().list()
+      (in_parts(words[..words.size - 2]), copy words[words.size - 2])
+    })
+
+    expect printed == listing.frequencies(estimates)
   })
 }
 
