@@ -1,12 +1,7 @@
 # Notes
 
 ## Open questions about the spec
-**How should a percentage be scaled up when it isn't a whole number of plots?** The ticket for
-percentages says by 100 over the percentage, but that breaks SPEC.md's exact average (rule 3) whenever
-the plots are rounded up. 10% of 11 plots takes 2, and multiplying those by 10 estimates 20 plots'
-volume, which is 82% too high on average. So rule 3 is kept, and the factor is 100 over the
-percentage that's really taken: 11/2 here. Where nothing is rounded, that's the ticket's factor. To
-have the ticket's everywhere, the owner would have to give up rule 3 for these plans.
+None.
 
 ## Rules that must always hold
 1. No plot appears twice in a sample.
@@ -31,6 +26,7 @@ have the ticket's everywhere, the owner would have to give up rule 3 for these p
     numbers or as percentages.
 19. A line of either file is never swallowed by another: each filled line is its own row, or the file
     is refused.
+20. The factors that a plan shows are the ones behind its estimates.
 
 ## Other rules that a user would notice
 - A refused plan doesn't stop the run. The report says why it's refused, and the other plans are

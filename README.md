@@ -28,9 +28,14 @@ an ignored column, since it can't be told from two ditto marks (a lone `"`) with
 Quotes that close on their own line are fine, so write a ditto mark as `""""`.
 
 A sample's estimate is each type's sampled volume, times (plots in the type / plots taken), added
-over the types. A plan's cost is the average walking cost of its samples. Up to 40 different
-estimates are listed, as exact fractions. More are grouped into bands, unless you pass
-`--every-estimate`.
+over the types. Each plan's first row gives those factors exactly, and its figures only hold for a
+survey that multiplies by them:
+
+    Plan careful: pine 3 of 4, oak 2 of 3
+      Scale up by           pine 1 1/3, oak 1 1/2
+
+A plan's cost is the average walking cost of its samples. Up to 40 different estimates are listed,
+as exact fractions. More are grouped into bands, unless you pass `--every-estimate`.
 
 | Exit code | Meaning                                                                   |
 |-----------|---------------------------------------------------------------------------|
@@ -191,6 +196,7 @@ by 100 over that percentage.
   the type that it names.
 - No plot appears twice in a sample, and every possible sample is counted once, under its own
   unrounded estimate.
+- Each type's factor is its plots over the plots taken, and is the one behind the estimates.
 - The mean of its estimates is exactly the true volume.
 - Its cost is the average walking cost of its samples.
 - The counts of too low, within tolerance and too high are exact, and add up to all its samples.

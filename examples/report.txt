@@ -2,6 +2,7 @@ Forest: 7 plots of 2 types, with a true volume of 250
 Goal: within 10% of that (give or take 25) in at least 90% of samples
 
 Plan quick: pine 1 of 4, oak 1 of 3
+  Scale up by           pine 4, oak 3
   Possible samples      12
   Too low               3 (25.00%)
   Within tolerance      6 (50.00%)
@@ -28,6 +29,7 @@ Plan quick: pine 1 of 4, oak 1 of 3
   301             1  8.33%
 
 Plan balanced: pine 1 of 4, oak 2 of 3
+  Scale up by           pine 4, oak 1 1/2
   Possible samples      12
   Too low               2 (16.66%)
   Within tolerance      8 (66.66%)
@@ -54,6 +56,7 @@ Plan balanced: pine 1 of 4, oak 2 of 3
   292             1  8.33%
 
 Plan careful: pine 3 of 4, oak 2 of 3
+  Scale up by           pine 1 1/3, oak 1 1/2
   Possible samples      12
   Too low               0 (0.00%)
   Within tolerance      11 (91.66%)

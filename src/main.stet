@@ -86,7 +86,7 @@ fn try_plan(tract: Forest, proposal: Plan, options: Options) -> Candidate? {
     return none
   }
 
-  print(report.results(found, options.confidence, options.every_estimate))
+  print(report.results(tract, found, options.confidence, options.every_estimate))
   found.candidate
 }
 

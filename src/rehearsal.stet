@@ -82,6 +82,11 @@ pub fn rehearse(forest: Forest, proposal: Plan, tolerance: Fraction) -> Rehearsa
       and result.score.counts(all, samples.true_volume(forest.types) * scale, tolerance)
   }
 
+  // The factors that are reported are the ones behind those estimates.
+  claim if succeeds {
+    samples.are_factors(result.spread.factors, forest.types, proposal.takes, result.spread.scale)
+  }
+
   // The mean that's reported is the true volume exactly.
   claim if succeeds {
     if result.spread.mean() returns mean {

@@ -86,10 +86,16 @@ pub fn refusal(reason: Refusal) -> Text {
   ])
 }
 
-pub fn results(found: Rehearsal, confidence: Percent, lists_all: Bool) -> Text {
+pub fn results(forest: Forest, found: Rehearsal, confidence: Percent, lists_all: Bool) -> Text {
   samples = found.spread.sample_count()
   verdict = if found.candidate.is_accurate(confidence.share) { "yes" } else { "no" }
+  factors = List.filled_by(
+    forest.types.size,
+    i => "{forest.types[i].name.typed} {found.spread.factors[i].exact_text()}",
+  )
+
   summary: List<List<Text>> = [
+    ["Scale up by", factors.join(", ")],
     ["Possible samples", "{samples}"],
     ["Too low", count_text(found.score.too_low, samples)],
     ["Within tolerance", count_text(found.score.within, samples)],

@@ -100,6 +100,19 @@ pub spec fn weight(plots: Int, wanted: Int, scale: Int) -> Int {
   if wanted > 0 { plots * scale / wanted } else { 0 }
 }
 
+// Each factor is its type's plots over the plots taken, and is the one that `estimates` uses.
+pub spec fn are_factors(
+  factors: [Fraction],
+  types: [ForestType],
+  takes: [Int],
+  scale: Int,
+) -> Bool {
+  factors.size == types.size and takes.size == types.size and every i in 0..types.size {
+    factors[i].is_ratio(types[i].plots.size, takes[i])
+      and factors[i].is_ratio(weight(types[i].plots.size, takes[i], scale), scale)
+  }
+}
+
 // What each of a plan's samples estimates for the first `count` types together, times `scale`.
 pub spec fn estimates(types: [ForestType], takes: [Int], scale: Int, count: Int) -> [Int] {
   decreases count

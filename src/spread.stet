@@ -16,7 +16,12 @@ const max_bands = 20
 
 // The forest's types are shared between two tallies, and a sample is one from each. Combining them
 // could take as many entries as the product of their sizes, and most questions don't need that.
-pub type Spread { pub readonly scale: Scale, longer: Tally, shorter: Tally }
+pub type Spread {
+  pub readonly scale: Scale,
+  pub readonly factors: List<Fraction>,  // What each type's sampled volume was multiplied by.
+  longer: Tally,
+  shorter: Tally,
+}
   claim is_rising(@longer)
     and is_rising(@shorter)
     and has_no_zero(@longer)
@@ -52,6 +57,10 @@ pub fn Spread.of(forest: Forest, takes: [Take]) -> Spread {
       )
   }
 
+  claim if succeeds {
+    samples.are_factors(result.factors, forest.types, takes, result.scale)
+  }
+
   claim fails == (exact_scale(forest.types, takes) is none)
 
   scale = exact_scale(forest.types, takes) else fail TooLarge {}
@@ -60,7 +69,19 @@ pub fn Spread.of(forest: Forest, takes: [Take]) -> Spread {
   var (left, right) = halves.of(tallies)
   if left.size < right.size { swap(edit left, edit right) }
 
-  Spread { scale, longer: left, shorter: right }
+  factors = List.filled_by(takes.size, i => Fraction {
+    numerator: natural(weight_of(forest.types[i], takes[i], scale)),
+    denominator: natural(scale),
+  })
+
+  Spread { scale, factors, longer: left, shorter: right }
+}
+
+// The factor that a type is scaled up by, times `scale`.
+fn weight_of(forest_type: ForestType, wanted: Take, scale: Scale) -> Int {
+  require wanted >= 1
+
+  forest_type.plots.size * scale / wanted
 }
 
 // What one type adds to a sample's total, in each of the ways to take `wanted` of its plots.
@@ -69,7 +90,7 @@ fn type_tally(forest_type: ForestType, wanted: Take, scale: Scale) -> Tally {
   claim tally.tallies(result, samples.type_estimates(forest_type.volumes(), wanted, scale))
   claim has_no_zero(result)
 
-  weight = forest_type.plots.size * scale / wanted
+  weight = weight_of(forest_type, wanted, scale)
   values: List<tally.Total> = forest_type.plots.map(plot => plot.volume * weight)
   proof samples.weighted_totals(forest_type.volumes(), values, weight, values.size, wanted)
   tally.of_samples(values, wanted)

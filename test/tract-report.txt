@@ -2,6 +2,7 @@ Forest: 191 plots of 3 types, with a true volume of 942698
 Goal: within 10% of that (give or take 94269 4/5) in at least 90% of samples
 
 Plan quick: pine 1 of 83, fir 1 of 61, oak 1 of 47
+  Scale up by           pine 83, fir 61, oak 47
   Possible samples      237961
   Too low               92209 (38.74%)
   Within tolerance      68474 (28.77%)
@@ -39,6 +40,7 @@ Plan no oak: pine 25 of 83, fir 18 of 61, oak 0 of 47
   Refused: it skips the forest type oak.
 
 Plan all: pine 83 of 83, fir 61 of 61, oak 47 of 47
+  Scale up by           pine 1, fir 1, oak 1
   Possible samples      1
   Too low               0 (0.00%)
   Within tolerance      1 (100.00%)

@@ -2,6 +2,7 @@ Forest: 125 plots of 2 types, with a true volume of 2355
 Goal: within 2% of that (give or take 47 1/10) in at least 90% of samples
 
 Plan light: pine 7 of 100, fir 7 of 25
+  Scale up by           pine 14 2/7, fir 3 4/7
   Possible samples      7694834476560000
   Too low               1025138392902272 (13.32%)
   Within tolerance      5672079997916608 (73.71%)

@@ -2,6 +2,7 @@ Forest: 12 plots of 2 types, with a true volume of 464
 Goal: within 10% of that (give or take 46 2/5) in at least 95% of samples
 
 Plan mixed: pine 1 of 8, oak 3 of 4
+  Scale up by           pine 8, oak 1 1/3
   Possible samples      32
   Too low               7 (21.87%)
   Within tolerance      16 (50.00%)
@@ -44,6 +45,7 @@ Plan mixed: pine 1 of 8, oak 3 of 4
   578 2/3         1  3.12%
 
 Plan by share: pine 5 of 8, oak 3 of 4
+  Scale up by           pine 1 3/5, oak 1 1/3
   Possible samples      224
   Too low               2 (0.89%)
   Within tolerance      220 (98.21%)
@@ -70,6 +72,7 @@ Plan by share: pine 5 of 8, oak 3 of 4
   510 to under 520        2   0.89%
 
 Plan by number: pine 5 of 8, oak 3 of 4
+  Scale up by           pine 1 3/5, oak 1 1/3
   Possible samples      224
   Too low               2 (0.89%)
   Within tolerance      220 (98.21%)

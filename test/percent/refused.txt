@@ -11,6 +11,7 @@ Plan nearly all: pine 11 of 11, oak 0 of 4
   Refused: it skips the forest type oak.
 
 Plan half the oak: pine 1 of 11, oak 2 of 4
+  Scale up by           pine 11, oak 2
   Possible samples      66
   Too low               28 (42.42%)
   Within tolerance      14 (21.21%)

@@ -2,6 +2,7 @@ Forest: 12 plots of 2 types, with a true volume of 464
 Goal: within 5% of that (give or take 23 1/5) in at least 80% of samples
 
 Plan quarter: pine 2 of 8, oak 1 of 4
+  Scale up by           pine 4, oak 4
   Possible samples      112
   Too low               41 (36.60%)
   Within tolerance      32 (28.57%)
@@ -51,6 +52,7 @@ Plan quarter: pine 2 of 8, oak 1 of 4
   588             1  0.89%
 
 Plan half: pine 4 of 8, oak 2 of 4
+  Scale up by           pine 2, oak 2
   Possible samples      420
   Too low               96 (22.85%)
   Within tolerance      228 (54.28%)
@@ -82,6 +84,7 @@ Plan half: pine 4 of 8, oak 2 of 4
   540 to under 550        1   0.23%
 
 Plan suggested: pine 6 of 8, oak 3 of 4
+  Scale up by           pine 1 1/3, oak 1 1/3
   Possible samples      112
   Too low               10 (8.92%)
   Within tolerance      90 (80.35%)

@@ -2,6 +2,7 @@ Forest: 12 plots of 2 types, with a true volume of 464
 Goal: within 10% of that (give or take 46 2/5) in at least 90% of samples
 
 Plan quarter: pine 2 of 8, oak 1 of 4
+  Scale up by           pine 4, oak 4
   Possible samples      112
   Too low               20 (17.85%)
   Within tolerance      72 (64.28%)
@@ -51,6 +52,7 @@ Plan quarter: pine 2 of 8, oak 1 of 4
   588             1  0.89%
 
 Plan half: pine 4 of 8, oak 2 of 4
+  Scale up by           pine 2, oak 2
   Possible samples      420
   Too low               26 (6.19%)
   Within tolerance      368 (87.61%)
@@ -82,6 +84,7 @@ Plan half: pine 4 of 8, oak 2 of 4
   540 to under 550        1   0.23%
 
 Plan full: pine 8 of 8, oak 4 of 4
+  Scale up by           pine 1, oak 1
   Possible samples      1
   Too low               0 (0.00%)
   Within tolerance      1 (100.00%)

@@ -2,6 +2,7 @@ Forest: 7 plots of 2 types, with a true volume of 250
 Goal: within 10% of that (give or take 25) in at least 90% of samples
 
 Plan suggested: pine 3 of 4, oak 2 of 3
+  Scale up by           pine 1 1/3, oak 1 1/2
   Possible samples      12
   Too low               0 (0.00%)
   Within tolerance      11 (91.66%)

@@ -2,6 +2,7 @@ Forest: 10 plots of 3 types, with a true volume of 419
 Goal: within 10% of that (give or take 41 9/10) in at least 75% of samples
 
 Plan light: pine 2 of 5, yew 1 of 1, oak 2 of 4
+  Scale up by           pine 2 1/2, yew 1, oak 2
   Possible samples      60
   Too low               5 (8.33%)
   Within tolerance      51 (85.00%)
@@ -30,6 +31,7 @@ Plan light: pine 2 of 5, yew 1 of 1, oak 2 of 4
   480 to under 490        1   1.66%
 
 Plan suggested: pine 3 of 5, yew 1 of 1, oak 3 of 4
+  Scale up by           pine 1 2/3, yew 1, oak 1 1/3
   Possible samples      40
   Too low               0 (0.00%)
   Within tolerance      40 (100.00%)

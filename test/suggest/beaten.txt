@@ -2,6 +2,7 @@ Forest: 8 plots of 2 types, with a true volume of 323
 Goal: within 10% of that (give or take 32 3/10) in at least 75% of samples
 
 Plan mine: pine 2 of 4, oak 3 of 4
+  Scale up by           pine 2, oak 1 1/3
   Possible samples      24
   Too low               3 (12.50%)
   Within tolerance      18 (75.00%)
@@ -40,6 +41,7 @@ Plan mine: pine 2 of 4, oak 3 of 4
   388             1  4.16%
 
 Plan suggested: pine 3 of 4, oak 3 of 4
+  Scale up by           pine 1 1/3, oak 1 1/3
   Possible samples      16
   Too low               1 (6.25%)
   Within tolerance      13 (81.25%)

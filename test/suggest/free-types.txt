@@ -2,6 +2,7 @@ Forest: 11 plots of 4 types, with a true volume of 201
 Goal: within 25% of that (give or take 50 1/4) in at least 90% of samples
 
 Plan suggested: pine 1 of 3, fir 2 of 3, roadside 3 of 3, bog 1 of 2
+  Scale up by           pine 3, fir 1 1/2, roadside 1, bog 2
   Possible samples      18
   Too low               0 (0.00%)
   Within tolerance      18 (100.00%)

@@ -2,6 +2,7 @@ Forest: 7 plots of 2 types, with a true volume of 250
 Goal: within 5% of that (give or take 12 1/2) in at least 75% of samples
 
 Plan quick: pine 1 of 4, oak 1 of 3
+  Scale up by           pine 4, oak 3
   Possible samples      12
   Too low               4 (33.33%)
   Within tolerance      3 (25.00%)
@@ -31,6 +32,7 @@ Plan pine only: pine 4 of 4, oak 0 of 3
   Refused: it skips the forest type oak.
 
 Plan thorough: pine 3 of 4, oak 3 of 3
+  Scale up by           pine 1 1/3, oak 1
   Possible samples      4
   Too low               0 (0.00%)
   Within tolerance      4 (100.00%)
@@ -49,6 +51,7 @@ Plan thorough: pine 3 of 4, oak 3 of 3
   258             1  25.00%
 
 Plan suggested: pine 3 of 4, oak 3 of 3
+  Scale up by           pine 1 1/3, oak 1
   Possible samples      4
   Too low               0 (0.00%)
   Within tolerance      4 (100.00%)

@@ -2,6 +2,7 @@ Forest: 191 plots of 3 types, with a true volume of 4707
 Goal: within 10% of that (give or take 470 7/10) in at least 90% of samples
 
 Plan quarter: pine 21 of 83, fir 15 of 61, oak 12 of 47
+  Scale up by           pine 3 20/21, fir 4 1/15, oak 3 11/12
   Possible samples      90447739939068048352796774210204154570403200
   Too low               3542485229018764862572760458117059815423258 (3.91%)
   Within tolerance      82877539936941517028551399352759888651285928 (91.63%)
@@ -27,6 +28,7 @@ Plan quarter: pine 21 of 83, fir 15 of 61, oak 12 of 47
   7500 to under 8000                                 9387588559221  <0.01%
 
 Plan suggested: pine 18 of 83, fir 12 of 61, oak 13 of 47
+  Scale up by           pine 4 11/18, fir 5 1/12, oak 3 8/13
   Possible samples      183112880485616658856632176375166110120625
   Too low               8635869822905101111893802952092821859129 (4.71%)
   Within tolerance      164879277238830642026359815351341650782059 (90.04%)
