@@ -745,6 +745,22 @@ test "a plan in percentages has the same checks of size" with scenarios {
   })
 }
 
+const uneven_plots: [u8] = embed "../test/percent/uneven.csv"  // 101, 203, 298 and 401 plots.
+
+test "a plan that's too large shows how its percentages were rounded" with scenarios {
+  (option, limit) = each(("", "4GB"), (" --memory-limit 500MB", "500MB"))
+  with_tool(() => {
+    write_file("plots", uneven_plots)
+    write_file("plans", "plan,pine,fir,oak,birch\ncruise,10%,10%,10%,10%\n")
+    stopped = run_command("plots plans -t 10% -c 90%{option}")
+    expect stopped.exit_code == 2 and stopped.stdout == ""
+    expect stopped.stderr.lines() == [
+      "rehearse: plan \"cruise\": it's forecast to need 10.9GB, and the limit is {limit} (it takes pine 11 of 101, fir 21 of 203, oak 30 of 298, birch 41 of 401)",
+      "rehearse: what helps: volumes in coarser units, the same share of each type after rounding to whole plots, or a higher --memory-limit",
+    ]
+  })
+}
+
 test "a damaged file is read or refused, without a panic" (
   position: u16,
   new_byte: u8?,
