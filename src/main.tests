@@ -761,6 +761,32 @@ test "a plan that's too large shows how its percentages were rounded" with scena
   })
 }
 
+type Cruise = Int where 2 <= it <= 90  // A percentage.
+type Cruises = List<[Cruise; 3]> where 1 <= it.size <= 3
+
+test "each line about a plan that's too large ends with what it takes" (cruises: Cruises)
+    with scenarios {
+  // With the giant, a plan that has fractions in its factors can't be counted exactly.
+  elm = each(1, 1_000_000_000_000_000_000)
+  rows = List.filled_by(cruises.size, i => "{i},{cruises[i].map(share => "{share}%").join(",")},1")
+  with_tool(() => {
+    write_file("plots", "{large_plots.utf8_lossy()}last,elm,{elm},1\n")
+    write_file("plans", "plan,pine,fir,oak,elm\n{rows.join("\n")}")
+    stopped = run_command("plots plans -t 1% -c 0% --memory-limit 1MB --every-estimate")
+    lines = stopped.stderr.lines()
+    expect lines.size == cruises.size + 1
+    for i, shares in cruises {
+      pine = (83 * shares[0]).ceil_div(100)
+      fir = (61 * shares[1]).ceil_div(100)
+      oak = (47 * shares[2]).ceil_div(100)
+      expect lines[i].starts_with("rehearse: plan \"{i}\": ")
+      expect lines[i].ends_with(
+        " (it takes pine {pine} of 83, fir {fir} of 61, oak {oak} of 47, elm 1 of 1)"
+      )
+    }
+  })
+}
+
 test "a damaged file is read or refused, without a panic" (
   position: u16,
   new_byte: u8?,
