@@ -62,7 +62,8 @@ None.
   that's exactly at the limit runs. `MB` and `GB` are in capitals, and the limit is shown as typed.
 - If any plan in the file is too large, nothing is counted or printed, since that plan could have
   been the cheapest. Standard error has a line for each, in the file's order, and then one that says
-  what helps. The line for a plan that can't be counted exactly has no forecast and no limit.
+  what helps. The line for a plan that can't be counted exactly has no forecast and no limit, but
+  ends with its number from each type like any other.
 - Mistakes in the files are reported first, then the sizes of the file's plans, and then the search
   for a suggestion starts. A refused plan is never too large.
 - More than 40 different estimates are grouped into bands, whose counts are exact, unless the user
@@ -73,5 +74,5 @@ None.
 - `--at-least` takes just digits, of any length, and not 0. It's bad input without `--suggest`.
 - With `--suggest`, a plan whose name counts as `suggested` is a mistake on its line, even if it
   would be refused. A plans file that's given must still have a plan in it.
-- A plan that's too large stops the search, and isn't passed over. Its line names `suggested` and
-  ends with its number from each type. `--every-estimate` is only forecast for the final suggestion.
+- A plan that's too large stops the search, and isn't passed over. Its line names `suggested`.
+  `--every-estimate` is only forecast for the final suggestion.

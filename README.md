@@ -115,10 +115,10 @@ forecast, and its memory grows with the square of the largest type's number of p
 Before it counts or prints anything, the command forecasts the memory of each plan in the file. The
 limit is 4GB, and `--memory-limit` sets another, such as `500MB` or `16GB`, where 1GB is 1000MB. If
 any plan is over it, or has estimates that are too large to count exactly, the command names each
-one and exits with 2:
+one, with its number of plots from each type, and exits with 2. This is a plan of 10% of each:
 
-    rehearse: plan "thorough": it's forecast to need 16.9GB, and the limit is 4GB
-    rehearse: what helps: volumes in coarser units, the same share of each type, or a higher --memory-limit
+    rehearse: plan "cruise": it's forecast to need 10.9GB, and the limit is 4GB (it takes pine 11 of 101, fir 21 of 203, oak 30 of 298, birch 41 of 401)
+    rehearse: what helps: volumes in coarser units, the same share of each type after rounding to whole plots, or a higher --memory-limit
 
 **The rule** goes by the most totals that are held at once, which is either while one type is
 counted, or once the types are combined into two halves. Each takes 120 bytes, and one more for each

@@ -250,7 +250,7 @@ fn run(options: Options) -> Candidate? {
   }
 
   // The run is only stopped as too large if some plan is.
-  claim before report.too_large(_, _) {
+  claim before report.too_large(_, _, _) {
     any read_inputs(_) returned inputs {
       any proposal in inputs.proposals {
         not oversize.is_small_enough(
@@ -269,7 +269,7 @@ fn run(options: Options) -> Candidate? {
   // A plan that's too large might be the cheapest, so none can be chosen without it.
   oversized = oversize.find_all(tract, proposals, options.every_estimate, options.memory_limit)
   if not oversized.is_empty() {
-    fail Failure.too_large(report.too_large(oversized, options.memory_limit))
+    fail Failure.too_large(report.too_large(tract, oversized, options.memory_limit))
   }
 
   if options.suggest { proposals.push(suggest(tract, options)) }

@@ -149,25 +149,26 @@ test "quotes that close on their own line hide nothing" with scenarios {
   })
 }
 
-const advice = "rehearse: what helps: volumes in coarser units, the same share of each type, or a higher --memory-limit\n"
+const advice = "rehearse: what helps: volumes in coarser units, the same share of each type after rounding to whole plots, or a higher --memory-limit\n"
 
 fn too_large(lines: [Text]) -> CommandResult {
   CommandResult { exit_code: 2, stderr: lines.map(line => "rehearse: {line}\n").join("") + advice }
 }
 
-fn uncountable(name: Str) -> Text {
-  "plan \"{name}\": its estimates are too large or too finely divided to count exactly"
+fn uncountable(name: Str, takes: Str) -> Text {
+  "plan \"{name}\": its estimates are too large or too finely divided to count exactly (it takes {takes})"
 }
 
 test "nothing is printed or chosen if a plan can't be counted" with scenarios {
   with_tool(() => {
     write_file("plots", "plot,type,volume,cost\na,oak,9223372036854775807,1\nb,oak,1,1")
     write_file("plans", "plan,oak\nA,1")
-    expect run_command("plots plans -t 1% -c 1%") == too_large([uncountable("A")])
+    expect run_command("plots plans -t 1% -c 1%") == too_large([uncountable("A", "oak 1 of 2")])
 
     write_file("plots", "plot,type,volume,cost\nP1,pine,9000000000000000000,2\nP2,pine,40,2\n")
     write_file("plans", "plan,pine\nnone,0\none,1\n")
-    expect run_command("plots plans -t 10% -c 90%") == too_large([uncountable("one")])
+    expect run_command("plots plans -t 10% -c 90%")
+      == too_large([uncountable("one", "pine 1 of 2")])
   })
 }
 
@@ -176,8 +177,12 @@ const large_plots: [u8] = embed "../test/tract.csv"
 const large_report: [u8] = embed "../test/tract-report.txt"
 const coarse_plots: [u8] = embed "../test/tract-coarse.csv"  // The same, in units of 20.
 
-fn over_limit(name: Str, forecast: Str, limit: Str) -> Text {
-  "plan \"{name}\": it's forecast to need {forecast}, and the limit is {limit}"
+fn over_limit(name: Str, forecast: Str, limit: Str, takes: Str) -> Text {
+  "plan \"{name}\": it's forecast to need {forecast}, and the limit is {limit} (it takes {takes})"
+}
+
+fn of_tract(pine: Int, fir: Int, oak: Int) -> Text {
+  "pine {pine} of 83, fir {fir} of 61, oak {oak} of 47"
 }
 
 test "a plan that needs over 4GB stops the run before anything is printed" with scenarios {
@@ -185,7 +190,7 @@ test "a plan that needs over 4GB stops the run before anything is printed" with 
     write_file("plots", large_plots)
     write_file("plans", "plan,pine,fir,oak\nquick,1,1,1\nthorough,25,18,14\n")
     expect run_command("plots plans -t 10% -c 90%")
-      == too_large([over_limit("thorough", "16.9GB", "4GB")])
+      == too_large([over_limit("thorough", "16.9GB", "4GB", of_tract(25, 18, 14))])
   })
 }
 
@@ -204,7 +209,7 @@ test "coarser units lower the forecast, and a lower limit still stops the run" w
     write_file("plots", coarse_plots)
     write_file("plans", "plan,pine,fir,oak\nthorough,25,18,14\n")
     expect run_command("plots plans -t 10% -c 90% --memory-limit 50MB")
-      == too_large([over_limit("thorough", "843MB", "50MB")])
+      == too_large([over_limit("thorough", "843MB", "50MB", of_tract(25, 18, 14))])
   })
 }
 
@@ -214,7 +219,7 @@ test "the listing is forecast only if it's asked for" with scenarios {
     write_file("plans", "plan,pine,fir,oak\nquick,1,1,1\n")
     expect run_command("plots plans -t 10% -c 0% --memory-limit 50MB").exit_code == 0
     expect run_command("plots plans -t 10% -c 0% --memory-limit 50MB --every-estimate")
-      == too_large([over_limit("quick", "94MB", "50MB")])
+      == too_large([over_limit("quick", "94MB", "50MB", of_tract(1, 1, 1))])
   })
 }
 
@@ -225,7 +230,7 @@ test "a plan runs at exactly its forecast, and the last limit counts" with scena
     expect run_command("plots plans -t 1% -c 0% --memory-limit 1MB --memory-limit 10MB").exit_code
       == 0
     expect run_command("plots plans -t 1% -c 0% --memory-limit 10MB --memory-limit 9MB")
-      == too_large([over_limit("A", "10MB", "9MB")])
+      == too_large([over_limit("A", "10MB", "9MB", of_tract(3, 1, 1))])
   })
 }
 
@@ -245,9 +250,9 @@ test "each plan that's too large has one line, in the file's order" with scenari
         """,
     )
     expect run_command("plots plans -t 1% -c 0% --memory-limit 1MB --every-estimate") == too_large([
-      over_limit(`z\x0bz`, "2MB", "1MB"),
-      uncountable("fine"),
-      over_limit("a", "566MB", "1MB"),
+      over_limit(`z\x0bz`, "2MB", "1MB", "{of_tract(1, 1, 47)}, elm 1 of 1"),
+      uncountable("fine", "{of_tract(25, 18, 14)}, elm 1 of 1"),
+      over_limit("a", "566MB", "1MB", "{of_tract(3, 1, 47)}, elm 1 of 1"),
     ])
   })
 }
@@ -536,14 +541,12 @@ test "the plans can only be left out with --suggest" with scenarios {
 test "a plan that's too large stops the search, and its line says what it takes" with scenarios {
   with_tool(() => {
     write_file("plots", coarse_plots)
-    expect run_command("plots -t 10% -c 90% --suggest --memory-limit 20MB") == too_large([
-      over_limit("suggested", "1.1GB", "20MB")
-        + " (it takes pine 20 of 83, fir 11 of 61, oak 13 of 47)",
-    ])
+    expect run_command("plots -t 10% -c 90% --suggest --memory-limit 20MB")
+      == too_large([over_limit("suggested", "1.1GB", "20MB", of_tract(20, 11, 13))])
 
     write_file("plots", "plot,type,volume,cost\na,oak,9223372036854775807,1\nb,oak,1,1")
     expect run_command("plots -t 1% -c 0% --suggest")
-      == too_large([uncountable("suggested") + " (it takes oak 1 of 2)"])
+      == too_large([uncountable("suggested", "oak 1 of 2")])
   })
 }
 
@@ -556,7 +559,7 @@ test "mistakes and the file's sizes come before the search" with scenarios {
 
     write_file("plans", "plan,pine,fir,oak\nthorough,25,18,14\n")
     expect run_command("plots plans -t 10% -c 0% --suggest")
-      == too_large([over_limit("thorough", "16.9GB", "4GB")])
+      == too_large([over_limit("thorough", "16.9GB", "4GB", of_tract(25, 18, 14))])
   })
 }
 
@@ -567,10 +570,7 @@ test "the listing is forecast only once the search has ended" with scenarios {
     searched = run_command(arguments)
     expect searched.exit_code == 0 and searched.stderr.lines().size == 1
 
-    stopped = too_large([
-      over_limit("suggested", "94MB", "50MB")
-        + " (it takes pine 1 of 83, fir 1 of 61, oak 1 of 47)",
-    ])
+    stopped = too_large([over_limit("suggested", "94MB", "50MB", of_tract(1, 1, 1))])
     expect run_command("{arguments} --every-estimate")
       == CommandResult { ..stopped, stderr: searched.stderr + stopped.stderr }
   })
@@ -741,7 +741,7 @@ test "a plan in percentages has the same checks of size" with scenarios {
     write_file("plots", large_plots)
     write_file("plans", "plan,pine,fir,oak\nthorough,30%,29%,29%\n")  // 25, 18 and 14 plots.
     expect run_command("plots plans -t 10% -c 90%")
-      == too_large([over_limit("thorough", "16.9GB", "4GB")])
+      == too_large([over_limit("thorough", "16.9GB", "4GB", of_tract(25, 18, 14))])
   })
 }
 

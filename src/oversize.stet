@@ -7,7 +7,7 @@ import ./plan { Plan }
 import ./samples
 import ./spread
 
-pub data Oversized { name: Text, reason: Reason }
+pub data Oversized { proposal: Plan, reason: Reason }
 pub type Reason = uncountable | over_limit(megabytes: Nat)
 
 // The plan is refused, and so takes nothing, or else it can be counted exactly within the limit.
@@ -33,19 +33,19 @@ pub fn find_all(
   // Each plan that's too large is named, and no other.
   claim every proposal in proposals {
     is_small_enough(proposal, forest, lists_all, limit)
-      or any found in result { found.name == proposal.name }
+      or any found in result { found.proposal == proposal }
   }
 
   claim every found in result {
     any proposal in proposals {
-      proposal.name == found.name and not is_small_enough(proposal, forest, lists_all, limit)
+      proposal == found.proposal and not is_small_enough(proposal, forest, lists_all, limit)
     }
   }
 
   var oversized = List<Oversized>()
   for proposal in proposals {
     if reason(forest, proposal, lists_all, limit) is some(why) {
-      oversized.push(Oversized { name: proposal.name, reason: why })
+      oversized.push(Oversized { proposal, reason: why })
     }
   }
 

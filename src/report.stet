@@ -10,33 +10,30 @@ import ./percent { Percent }
 import ./plan { Plan, Refusal }
 import ./rehearsal { Candidate, Rehearsal }
 import ./spread { Spread }
-import ./suggestion { Stopped }
 
 // A plan with more different estimates than this has them grouped into bands.
 const most_listed = 40
 
-const advice =
-  "what helps: volumes in coarser units, the same share of each type, or a higher --memory-limit"
+const advice = "what helps: volumes in coarser units, the same share of each type after rounding to whole plots, or a higher --memory-limit"
 
 // The lines for standard error, which take the place of the whole report.
-pub fn too_large(plans: [Oversized], limit: MemoryLimit) -> List<Text> {
-  plans.map(found => size_line(found.name, found.reason, limit)) + [advice]
+pub fn too_large(forest: Forest, plans: [Oversized], limit: MemoryLimit) -> List<Text> {
+  plans.map(found => size_line(forest, found, limit)) + [advice]
 }
 
-// The same, for a plan that's in no file, so that its name doesn't say what it takes.
-pub fn search_stopped(forest: Forest, stop: Stopped, limit: MemoryLimit) -> List<Text> {
-  line = size_line(stop.proposal.name, stop.reason, limit)
-  ["{line} (it takes {takes_text(forest, stop.proposal)})", advice]
+// The same, for a plan that the search came to.
+pub fn search_stopped(forest: Forest, stop: Oversized, limit: MemoryLimit) -> List<Text> {
+  [size_line(forest, stop, limit), advice]
 }
 
-fn size_line(name: Str, reason: oversize.Reason, limit: MemoryLimit) -> Text {
-  why = match reason {
+fn size_line(forest: Forest, found: Oversized, limit: MemoryLimit) -> Text {
+  why = match found.reason {
     :uncountable => "its estimates are too large or too finely divided to count exactly"
     :over_limit(megabytes) =>
       "it's forecast to need {memory_text(megabytes)}, and the limit is {limit}"
   }
 
-  "plan \"{name}\": {why}"
+  "plan \"{found.proposal.name}\": {why} (it takes {takes_text(forest, found.proposal)})"
 }
 
 // As in 950MB or 8.7GB. It's rounded up, so that it never seems to be within the limit.

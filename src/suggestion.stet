@@ -5,15 +5,12 @@ import ./forest { Forest }
 import ./fraction { Fraction }
 import ./guess { Guesser }
 import ./memory_limit { MemoryLimit }
-import ./oversize
+import ./oversize { Oversized }
 import ./plan { Plan, Take }
 import ./rehearsal { Candidate }
 import ./samples
 
 pub const name = "suggested"
-
-// The search stops at a plan that's too large, since that could have been the one to suggest.
-pub data Stopped { proposal: Plan, reason: oversize.Reason }
 
 // What the team relies on, in terms of the plans' own samples.
 pub spec fn is_sound(
@@ -103,10 +100,11 @@ fn count(forest: Forest, proposal: Plan, tolerance: Fraction, limit: MemoryLimit
   found.candidate
 }
 
+// The search stops at a plan that's too large, since that could have been the one to suggest.
 pub fn check_size(forest: Forest, proposal: Plan, lists_all: Bool, limit: MemoryLimit) {
   claim succeeds == oversize.is_small_enough(proposal, forest, lists_all, limit)
 
   if oversize.reason(forest, proposal, lists_all, limit) is some(reason) {
-    fail Stopped { proposal, reason }
+    fail Oversized { proposal, reason }
   }
 }

@@ -49,5 +49,5 @@ test "a plan that can't be counted stops the search" {
     AtLeast.of(1),
     MemoryLimit.usual(),
     (_, _) => {},
-  ) fails Stopped { proposal: Plan { name: "suggested", takes: [1] }, reason: :uncountable }
+  ) fails Oversized { proposal: Plan { name: "suggested", takes: [1] }, reason: :uncountable }
 }
