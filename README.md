@@ -137,13 +137,13 @@ between 100 and 400. Skewed ones average 250, and run from about 20 to 1,700.
 
 | Plots in each type     | Plots taken         | Volumes | Time   | Memory | Forecast |
 |------------------------|---------------------|---------|--------|--------|----------|
-| 83, 61, 47             | 12, 9, 7            | skewed  | 2 s    | 340 MB | 518 MB   |
-| 53, 47, 51, 49         | 7, 9, 11, 13        | even    | 6 s    | 430 MB | 920 MB   |
-| 83, 61, 47, 29         | 12, 9, 7, 4         | even    | 11 s   | 390 MB | 321 MB   |
-| 83, 61, 47, 29         | 12, 9, 7, 4         | skewed  | 3 min  | 800 MB | 710 MB   |
-| 83, 61, 47, 29         | 25, 18, 14, 9       | skewed  | 9 min  | 1.8 GB | 1.9 GB   |
-| 41, 52, 63, 37, 47     | 5, 7, 8, 6, 9       | even    | 25 s   | 410 MB | 718 MB   |
-| 41, 52, 63, 37, 47, 71 | 7, 9, 11, 13, 8, 17 | even    | 14 min | 8.5 GB | 20.6 GB  |
+| 83, 61, 47             | 12, 9, 7            | skewed  | 1 s    | 340 MB | 518 MB   |
+| 53, 47, 51, 49         | 7, 9, 11, 13        | even    | 5 s    | 430 MB | 920 MB   |
+| 83, 61, 47, 29         | 12, 9, 7, 4         | even    | 1 s    | 280 MB | 321 MB   |
+| 83, 61, 47, 29         | 12, 9, 7, 4         | skewed  | 2 s    | 570 MB | 710 MB   |
+| 83, 61, 47, 29         | 25, 18, 14, 9       | skewed  | 10 s   | 970 MB | 1.9 GB   |
+| 41, 52, 63, 37, 47     | 5, 7, 8, 6, 9       | even    | 4 s    | 420 MB | 718 MB   |
+| 41, 52, 63, 37, 47, 71 | 7, 9, 11, 13, 8, 17 | even    | 8 min  | 8.5 GB | 20.6 GB  |
 
 Those are the figures to expect of a real forest, whose types are unequal. More types or more
 widely spread volumes take more, and the six types need a higher `--memory-limit`. It's far quicker
@@ -152,12 +152,15 @@ each:
 
 | Plots in each type     | Plots taken         | Volumes | Time  | Memory | Forecast |
 |------------------------|---------------------|---------|-------|--------|----------|
-| 50, 50, 50, 50         | 7, 9, 11, 13        | even    | 0.2 s | 15 MB  | 19 MB    |
-| 84, 60, 48, 28         | 21, 15, 12, 7       | skewed  | 1 s   | 15 MB  | 12 MB    |
-| 100, 200, 300, 400     | 10, 20, 30, 40      | even    | 10 s  | 28 MB  | 69 MB    |
+| 50, 50, 50, 50         | 7, 9, 11, 13        | even    | 0.1 s | 15 MB  | 19 MB    |
+| 84, 60, 48, 28         | 21, 15, 12, 7       | skewed  | 0.1 s | 15 MB  | 12 MB    |
+| 100, 200, 300, 400     | 10, 20, 30, 40      | even    | 1 s   | 24 MB  | 69 MB    |
+
+That holds with many types too. 20% of ten types of 60 plots, with volumes from 2,000 to 8,000, takes
+3 s and 300 MB, for a forecast of 205 MB.
 
 Volumes in coarser units help too. `slow/sizes.py tmp/rehearse` measures these rows on your machine.
-Times vary a lot between machines, and the slow rows have been up to four times as quick.
+Times vary a lot between machines, and have been up to four times as long.
 
 ## What's proved
 

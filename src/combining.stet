@@ -1,6 +1,9 @@
 // Combines two tallies, which is where a large plan spends most of its time.
 part of tally
 
+// Packing takes about as long for each slot as a grid does for this many pairs of entries.
+const pairs_per_packed_slot = 200
+
 // The tally of every way to put a sample of `first` together with a sample of `second`.
 pub fn combine(first: [Entry], second: [Entry]) -> Tally {
   claim tallies(result, sums(listed(first), listed(second)))
@@ -19,9 +22,12 @@ pub fn combine(first: [Entry], second: [Entry]) -> Tally {
   // The same goes for the second.
   proof finer_grid(second, second_step, step)
 
+  slots = i128(span(first) / step) + span(second) / step
+  pairs = i128(first.size) * second.size
+  if slots * pairs_per_packed_slot < pairs { return combine_by_packing(first, second, step) }
+
   // A grid pays off if it has fewer slots than there are pairs of entries to fill them.
-  is_dense = i128(span(first) / step) + span(second) / step < i128(first.size) * second.size
-  combined = if is_dense {
+  combined = if slots < pairs {
     combine_by_digits(first, second, step, natural(1))
   } else {
     combine_by_merging(first, second)

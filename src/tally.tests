@@ -67,10 +67,32 @@ fn sketched(sketches: [Sketch], step: Int) -> Tally {
   })
 }
 
-test "a grid gives the same tally as merging" (first: Sketches, second: Sketches, step: Gap) {
+test "a grid and packing give the same tally as merging" (
+  first: Sketches,
+  second: Sketches,
+  step: Gap,
+) {
   first_tally = sketched(first, 2 * step)
   second_tally = sketched(second, 3 * step)
   expected = combine_by_merging(first_tally, second_tally)
   expect combine_by_digits(first_tally, second_tally, step, natural(1)) == expected
+  expect combine_by_packing(first_tally, second_tally, step) == expected
   expect combine(first_tally, second_tally) == expected
+}
+
+test "a packed count that just fills its limbs carries nothing into the next" {
+  bits = each(31, 32, 63, 64, 128)
+  full = natural(1).shl(bits).checked_sub(natural(each(0, 1))) else panic("that's positive")
+  first: Tally = [Entry { total: 0, count: full }, Entry { total: 1, count: full }]
+  second = first[..each(1, 2)]
+  expect combine_by_packing(first, second, 1) == combine_by_merging(first, second)
+}
+
+test "tallies that are long enough to be packed combine as they do by merging" {
+  // Every seventh total is left out, and the counts are of one limb or several.
+  tally = List
+    .filled_by(700, i => Entry { total: 3 * (i + 5), count: natural(i + 1).shl(i % 150) })
+    .filter(entry => entry.total % 7 != 0)
+  expect 2 * 700 * pairs_per_packed_slot < tally.size * tally.size
+  expect combine(tally, tally) == combine_by_merging(tally, tally)
 }
