@@ -10,37 +10,105 @@ fn combine_by_packing(first: [Entry], second: [Entry], step: Int) -> Tally {
   claim is_rising(result) and has_no_zero(result)
   claim tallies(result, sums(listed(first), listed(second)))
 
+  spec all = sums(listed(first), listed(second))
   width = digit_width(first, second)
   product = packed(first, step, width).mul(packed(second, step, width))
-  unpacked(product.limbs, first[0].total + second[0].total, step, width)
+  proof packed_sums(
+    listed(first),
+    first[0].total,
+    listed(second),
+    second[0].total,
+    step,
+    base_of(width),
+  )
+  combined = unpacked(
+    product.limbs,
+    first[0].total + second[0].total,
+    step,
+    width,
+    proof_only(Packed { totals: all }),
+  )
+  prove every total in listed(combined) + all {
+    listed(combined).count_of(total) == all.count_of(total)
+  } by {
+    count_in_listed(combined, total)
+  }
+
+  combined
 }
 
 // In limbs of 64 bits. No combined count is more than the number of all the pairs of samples.
 fn digit_width(first: [Entry], second: [Entry]) -> Size {
-  max(sample_count(first).mul(sample_count(second)).limbs.size, 1)
+  claim result >= 1 and sums(listed(first), listed(second)).size < base_of(result)
+
+  pairs = sample_count(first).mul(sample_count(second))
+  proof samples.sum_of_sums(listed(first), listed(second))
+  proof big.value_upper_bound(pairs.limbs)
+  max(pairs.limbs.size, 1)
 }
 
 fn packed(tally: [Entry], step: Int, width: Size) -> Nat {
+  require not tally.is_empty()
+  proved require step >= 1, width >= 1, is_on_grid(tally, step)
+  claim are_in_slots(listed(tally), tally[0].total, step)
+  claim result.value() == packed_from(listed(tally), tally[0].total, step, base_of(width))
+
+  lowest = tally[0].total
   var limbs = List<u64>()
-  for entry in tally {
-    start = (entry.total - tally[0].total) / step * width
-    limbs.grow_by(Size(start - limbs.size), 0)
+  for at, entry in tally {
+    invariant are_in_slots(listed(tally[..at]), lowest, step)
+    invariant big.limbs_value(limbs)
+      == packed_from(listed(tally[..at]), lowest, step, base_of(width))
+
+    spec before = limbs
+    slot = Size(entry.total - lowest) / step
+    limbs.grow_by(Size(slot * width - limbs.size), 0)
+    spec padded = limbs
     limbs.extend(entry.count.limbs)
+    proof put_digit(before, padded, entry.count.limbs, slot, width)
+    proof pack_entry(listed(tally[..at]), entry, lowest, step, base_of(width))
+    prove listed(tally[..at + 1])
+      == listed(tally[..at]) + repeated(entry.total, entry.count.value())
   }
 
   Nat.from_limbs(limbs)
 }
 
-fn unpacked(limbs: [u64], lowest: Total, step: Int, width: Size) -> Tally {
+fn unpacked(
+  limbs: [u64],
+  lowest: Total,
+  step: Int,
+  width: Size,
+  source: ProofOnly<Packed>,
+) -> Tally {
+  spec totals = source.totals
+
+  proved require step >= 1, width >= 1, totals.size < base_of(width)
+  proved require are_in_slots(totals, lowest, step)
+  proved require big.limbs_value(limbs) == packed_from(totals, lowest, step, base_of(width))
+  claim is_rising(result) and has_no_zero(result)
+  claim every total: u64 { count_at(result, total) == totals.count_of(total) }
+
   var tally = Tally(), slot = 0, start = 0
   while start < limbs.size {
+    // The totals below this slot have their counts, and the rest are still packed.
+    invariant slot >= 0 and 0 <= start <= limbs.size
+    invariant is_rising(tally) and has_no_zero(tally)
+    invariant every entry in tally { entry.total < lowest + slot * step }
+    invariant counts_below(tally, totals, lowest + slot * step)
+    invariant big.limbs_value(limbs[start..])
+      == packed_from(totals, lowest + slot * step, step, base_of(width))
+
     end = min(start + width, limbs.size)
     count = Nat.from_limbs(limbs[start..end])
+    proof take_digit(limbs[start..end], limbs[end..], totals, lowest, slot, step, width)
+    prove limbs[start..] == limbs[start..end] + limbs[end..]
     if not count.is_zero() { tally.push(Entry { total: lowest + slot * step, count }) }
 
     slot += 1
     start = end
   }
 
+  proof nothing_is_left(totals, lowest + slot * step, step, base_of(width))
   tally
 }

@@ -1,5 +1,5 @@
 // Counts samples by their totals, without listing them.
-part combining, packing, proofs/tallies, proofs/pairs, proofs/limits, proofs/members
+part combining, packing, proofs/tallies, proofs/pairs, proofs/digits, proofs/limits, proofs/members
 
 import big { Nat }
 import ./fraction { Fraction, natural }

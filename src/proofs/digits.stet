@@ -1,0 +1,198 @@
+// Why the digits of the product of two packed tallies are the counts of their pairs.
+part of tally
+
+// The totals that a long number stands for.
+spec data Packed { totals: List<Int> }
+
+// What a digit of this many limbs counts up to.
+spec fn base_of(width: Int) -> Int { big.place_value(2 * width) }
+
+spec fn are_in_slots(totals: [Int], lowest: Int, step: Int) -> Bool {
+  every total in totals { total >= lowest and divides(step, total - lowest) }
+}
+
+// Each total that's `from` or more adds 1 to the digit for its number of steps above that.
+spec fn packed_from(totals: [Int], from: Int, step: Int, base: Int) -> Int {
+  totals.sum(total => place_of(total - from, step, base))
+}
+
+spec fn place_of(distance: Int, step: Int, base: Int) -> Int {
+  if distance >= 0 and step >= 1 { big.power(base, distance / step) } else { 0 }
+}
+
+spec fn counts_below(tally: [Entry], totals: [Int], end: Int) -> Bool {
+  every total: u64 {
+    count_at(tally, total) == if total < end { totals.count_of(total) } else { 0 }
+  }
+}
+
+proof fn place_of_digit(slot: Int, width: Int) {
+  require slot >= 0, width >= 0
+  decreases slot
+  claim base_of(slot * width) == big.power(base_of(width), slot)
+
+  if slot > 0 {
+    place_of_digit(slot - 1, width)
+    big.place_value_of_sum(2 * width, 2 * ((slot - 1) * width))
+  }
+}
+
+proof fn put_digit(before: [u64], padded: [u64], digit: [u64], slot: Int, width: Int) {
+  require slot >= 0, width >= 0, before.size <= padded.size, padded.size == slot * width
+  require padded[..before.size] == before, every i in before.size..padded.size { padded[i] == 0 }
+  claim big.limbs_value(padded + digit)
+    == big.limbs_value(before) + big.limbs_value(digit) * big.power(base_of(width), slot)
+
+  big.value_of_zeros(padded[before.size..])
+  big.value_of_concat(before, padded[before.size..])
+  prove padded == before + padded[before.size..]
+  big.value_of_concat(padded, digit)
+  place_of_digit(slot, width)
+}
+
+proof fn pack_entry(totals: [Int], entry: Entry, lowest: Int, step: Int, base: Int) {
+  spec added = repeated(entry.total, entry.count.value())
+
+  require step >= 1, entry.total >= lowest, divides(step, entry.total), divides(step, lowest)
+  require lowest >= 0, are_in_slots(totals, lowest, step)
+
+  claim are_in_slots(totals + added, lowest, step)
+  claim packed_from(totals + added, lowest, step, base)
+    == packed_from(totals, lowest, step, base)
+      + entry.count.value() * big.power(base, (entry.total - lowest) / step)
+
+  sum_of_repeated(entry.total, entry.count.value(), total => place_of(total - lowest, step, base))
+  prove divides(step, entry.total - lowest)
+  prove every total in added { total == entry.total } by {
+    count_in_repeated(entry.total, entry.count.value(), total)
+  }
+}
+
+proof fn places_multiply(one: Int, other: Int, step: Int, base: Int) {
+  require step >= 1, one >= 0, other >= 0, divides(step, one), divides(step, other)
+  claim divides(step, one + other)
+  claim place_of(one + other, step, base) == place_of(one, step, base) * place_of(other, step, base)
+
+  big.division_is_unique(one + other, step, one / step + other / step, 0)
+  big.exponents_add(base, one / step, other / step)
+}
+
+proof fn packed_shift(totals: [Int], lowest: Int, shift: Int, least: Int, step: Int, base: Int) {
+  require step >= 1,
+    are_in_slots(totals, lowest, step),
+    shift >= least,
+    divides(step, shift - least)
+  decreases totals.size
+  claim are_in_slots(shifted(totals, shift), lowest + least, step)
+  claim packed_from(shifted(totals, shift), lowest + least, step, base)
+    == packed_from(totals, lowest, step, base) * place_of(shift - least, step, base)
+
+  if totals.last() is some(last) {
+    spec others = totals[..totals.size - 1]
+    packed_shift(others, lowest, shift, least, step, base)
+    places_multiply(last - lowest, shift - least, step, base)
+    prove shifted(totals, shift) == shifted(others, shift) + [last + shift]
+  }
+}
+
+proof fn packed_sums(
+  firsts: [Int],
+  first_lowest: Int,
+  seconds: [Int],
+  second_lowest: Int,
+  step: Int,
+  base: Int,
+) {
+  require step >= 1
+  require are_in_slots(firsts, first_lowest, step), are_in_slots(seconds, second_lowest, step)
+  decreases seconds.size
+  claim are_in_slots(sums(firsts, seconds), first_lowest + second_lowest, step)
+  claim packed_from(sums(firsts, seconds), first_lowest + second_lowest, step, base)
+    == packed_from(firsts, first_lowest, step, base)
+      * packed_from(seconds, second_lowest, step, base)
+
+  if seconds.last() is some(last) {
+    spec others = seconds[..seconds.size - 1]
+    packed_sums(firsts, first_lowest, others, second_lowest, step, base)
+    packed_shift(firsts, first_lowest, last, second_lowest, step, base)
+    prove sums(firsts, seconds) == sums(firsts, others) + shifted(firsts, last)
+  }
+}
+
+proof fn place_above(distance: Int, slot: Int, step: Int, base: Int) {
+  spec above = distance - slot * step
+
+  require step >= 1, slot >= 0, distance >= 0, divides(step, distance)
+
+  claim not (0 < above < step)
+  claim place_of(above, step, base) == Int(above == 0) + base * place_of(above - step, step, base)
+
+  spec steps = distance / step - slot
+  prove above == steps * step
+  if steps >= 1 {
+    big.division_is_unique(above, step, steps, 0)
+    big.division_is_unique(above - step, step, steps - 1, 0)
+  }
+}
+
+proof fn lowest_digit(totals: [Int], lowest: Int, slot: Int, step: Int, base: Int) {
+  spec from = lowest + slot * step
+
+  require step >= 1, slot >= 0, are_in_slots(totals, lowest, step)
+  decreases totals.size
+
+  claim every total in totals { not (from < total < from + step) }
+  claim packed_from(totals, from, step, base)
+    == totals.count_of(from) + base * packed_from(totals, from + step, step, base)
+
+  if totals.last() is some(last) {
+    lowest_digit(totals[..totals.size - 1], lowest, slot, step, base)
+    place_above(last - lowest, slot, step, base)
+  }
+}
+
+// Nothing is carried, since no total occurs more often than there are totals.
+proof fn take_digit(
+  digit: [u64],
+  rest: [u64],
+  totals: [Int],
+  lowest: Int,
+  slot: Int,
+  step: Int,
+  width: Int,
+) {
+  spec from = lowest + slot * step
+  spec base = base_of(width)
+
+  require step >= 1, slot >= 0, are_in_slots(totals, lowest, step), totals.size < base
+  require digit.size == width or (digit.size < width and rest.size == 0)
+  require big.limbs_value(digit + rest) == packed_from(totals, from, step, base)
+
+  claim every total in totals { not (from < total < from + step) }
+  claim big.limbs_value(digit) == totals.count_of(from)
+  claim big.limbs_value(rest) == packed_from(totals, from + step, step, base)
+
+  spec whole = big.limbs_value(digit + rest)
+  lowest_digit(totals, lowest, slot, step, base)
+  big.value_of_concat(digit, rest)
+  big.value_upper_bound(digit)
+  big.place_value_of_sum(2 * digit.size, 2 * (width - digit.size))
+  big.division_is_unique(whole, base, big.limbs_value(rest), big.limbs_value(digit))
+  big.division_is_unique(
+    whole,
+    base,
+    packed_from(totals, from + step, step, base),
+    totals.count_of(from),
+  )
+}
+
+proof fn nothing_is_left(totals: [Int], from: Int, step: Int, base: Int) {
+  require step >= 1, base >= 1
+  decreases totals.size
+  claim packed_from(totals, from, step, base) >= 0
+  claim if packed_from(totals, from, step, base) == 0 {
+    every total in totals { total < from }
+  }
+
+  if totals.size > 0 { nothing_is_left(totals[..totals.size - 1], from, step, base) }
+}
