@@ -2,9 +2,12 @@
 """Checks that the search of the built program, $PROGRAM, is quick on thousands of plots."""
 import os
 import random
+import re
 import resource
 import subprocess
+from fractions import Fraction
 from pathlib import Path
+from statistics import mean, variance
 
 
 def drawn(sizes):
@@ -37,6 +40,37 @@ def first_try(forest, *options):
     assert run.returncode == 2 and run.stderr.startswith('rehearse: plan "suggested"'), run.stderr
     return run.stderr.splitlines()[0]
 
+
+def check_efficient(forest, takes, at_least):
+    """Compares a plan with all that cost no more, by the textbook's formulas."""
+    prices = [mean(Fraction(cost) for _, cost in group) for group in forest]
+    budget = sum(price * (take - at_least) for price, take in zip(prices, takes))
+    best = [(0, 0, ())]
+    for group, price in zip(forest, prices):
+        size, spread = len(group), variance(Fraction(volume) for volume, _ in group)
+        plans = sorted(
+            (cost + price * more, error + size * (size - take) * spread / take, (*so_far, take))
+            for cost, error, so_far in best
+            for more, take in enumerate(range(at_least, at_least + (budget - cost) // price + 1))
+        )
+        best = []
+        for plan in plans:
+            if not best or plan[1] < best[-1][1]:
+                best.append(plan)
+    assert best[-1][2] == takes, (best[-1][2], takes)
+
+
+def check_drawn_shape(rng):
+    """However thousands of plots are cut into types, a small efficient plan is found in seconds."""
+    types = rng.randint(2, 10)
+    forest = drawn([rng.randint(2000, 8000) // types for _ in range(types)])
+    at_least = rng.choice([1, 1, 2, 3, 100])
+    line = first_try(forest, "--at-least", str(at_least))
+    check_efficient(forest, tuple(map(int, re.findall(r"(\d+) of \d+", line))), at_least)
+
+
+for seed in range(12):
+    check_drawn_shape(random.Random(seed))
 
 six = search(drawn([500] * 6))
 assert six.stdout == (Path(__file__).parent / "suggest" / "thousands.txt").read_text()
