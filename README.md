@@ -100,15 +100,18 @@ make that a bad fit, it has tried up to 18. The suggestion is counted once more 
 that only one plan is in memory at a time. These are whole runs, for 10% in 90% of samples, as
 `slow/search.py tmp/rehearse` measures them:
 
-| Plots in each type | Volumes | Suggested   | Plans tried | Time |
-|--------------------|---------|-------------|-------------|------|
-| 83, 61, 47         | even    | 11, 10, 8   | 2           | 1 s  |
-| 83, 61, 47         | skewed  | 36, 31, 28  | 2           | 19 s |
-| 83, 61, 47, 29     | even    | 10, 9, 6, 5 | 2           | 17 s |
+| Plots in each type           | Volumes | Suggested        | Plans tried | Time  |
+|------------------------------|---------|------------------|-------------|-------|
+| 83, 61, 47                   | even    | 11, 10, 8        | 2           | 0.6 s |
+| 83, 61, 47                   | skewed  | 36, 31, 28       | 2           | 10 s  |
+| 83, 61, 47, 29               | even    | 10, 9, 6, 5      | 2           | 2 s   |
+| 500, 500, 500, 500, 500, 500 | even    | 5, 6, 5, 6, 4, 7 | 2           | 0.4 s |
+| 2000, 2000, 2000             | even    | 11, 10, 11       | 2           | 3 s   |
 
-Working out which plans to try takes 2 s for the tract of 1,000 plots below, and 0.1 s or less for
-the others. It took 12 s and 90 MB for three types of about 900 plots each. That step has no
-forecast, and its memory grows with the square of the largest type's number of plots.
+Working out which plans to try takes under 0.1 s for each of those, since the efficient plans are
+only listed as far as the search needs. A goal that needs nearly every plot takes longer: with a
+tolerance of 0%, six types of 500 took 45 s and 300 MB. That step has no forecast, and its memory
+grows with the square of the largest type's number of plots.
 
 ## How large a forest it can take
 
@@ -214,9 +217,8 @@ by 100 over that percentage.
 - It meets `--at-least`, and is accurate often enough by a count of its own samples.
 - It's efficient among all the plans that meet `--at-least`. So no cheaper one of those has a
   standard error as small, though one may still be accurate often enough.
-- The search has all of those efficient plans to pick from, in order of cost, except that plans with
-  the same cost and standard error count as one. The one just before the suggestion isn't accurate
-  often enough.
+- Of all those efficient plans in order of cost, the one just before the suggestion isn't accurate
+  often enough. Plans with the same cost and standard error count as one.
 
 **The choice**
 - The plans that are compared are the file's, and then the suggestion if `--suggest` is given. Each
@@ -233,7 +235,8 @@ The proofs rely on what Stet's libraries claim, such as for big numbers.
 Arithmetic overflow and indexes are checked, where they aren't proved safe. The library's greatest
 common divisor isn't proved, so each time that a fraction is reduced, as in adding up a cost or a
 variance, or is put over a common denominator, the program checks that its value is kept. It also
-checks that the search ends with a suggestion. A check that fails ends the run with 101.
+checks that the search ends with a suggestion, and that no type costs less for taking more than its
+fewest plots. A check that fails ends the run with 101.
 
 ## What's only tested
 

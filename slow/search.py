@@ -17,6 +17,8 @@ ROWS = [
     ([83, 61, 47], "even"),
     ([83, 61, 47], "skewed"),
     ([83, 61, 47, 29], "even"),
+    ([500] * 6, "even"),
+    ([2000] * 3, "even"),
 ]
 
 

@@ -1,10 +1,11 @@
 // The efficient plans: those that no other plan beats on both cost and standard error.
 part proofs/menus
 
+import big { Nat }
 import ./at_least { AtLeast }
 import ./forest { Forest, ForestType, all_plots }
-import ./fraction { Fraction }
-import ./frontier { Menu, Point, cost_of, is_offered, item, variance_of }
+import ./fraction { Fraction, natural }
+import ./frontier { Frontiers, Menu, Point, cost_of, is_offered, item, variance_of }
 import ./plan { Take }
 import ./samples { is_as_cheap, is_as_precise, square }
 import ./variance
@@ -33,21 +34,30 @@ pub spec fn is_efficient(takes: [Int], types: [ForestType], least: AtLeast) -> B
   }
 }
 
-// Each is efficient and dearer than the last. A plan is only left out for one that's as good.
+// Each is efficient and dearer than the last. A plan is only left out for one that's as good, or
+// for being dearer than them all.
 pub spec fn are_efficient(found: [Efficient], types: [ForestType], least: AtLeast) -> Bool {
   (every kept in found { is_efficient(kept.takes, types, least) })
     and (every i in 1..found.size { not is_as_cheap(types, found[i].takes, found[i - 1].takes) })
     and every other: List<Take> {
       if is_allowed(other, types, least) {
-        any kept in found { is_as_good(types, kept.takes, other) }
+        (any kept in found { is_as_good(types, kept.takes, other) })
+          or every kept in found { not is_as_cheap(types, other, kept.takes) }
       }
     }
 }
 
-// From the cheapest to the dearest. Only plans that meet `least` are considered.
-pub fn plans(forest: Forest, least: AtLeast) -> List<Efficient> {
-  claim are_efficient(result, forest.types, least)
+// The cheapest of the efficient plans, in order of cost. It's lengthened as far as a search needs.
+pub type Shortlist {
+  pub readonly plans: List<Efficient> = [],
+  frontiers: Frontiers,
+  variance_scale: Nat,
+  plot_cost: Nat,               // What an average plot costs, on the menus' scale.
+  allowance: Nat = Nat.zero(),  // How much more than the cheapest plan the next ones may cost.
+}
 
+// It starts empty. Only plans that meet `least` are considered.
+pub fn Shortlist.new(forest: Forest, least: AtLeast) -> Shortlist {
   // Whole numbers are much quicker to add and compare than fractions.
   costs = List.filled_by(forest.types.size, i => walking.of_each_take(forest, i))
   variances = forest.types.map(forest_type => variance.of_each_take(forest_type))
@@ -79,20 +89,29 @@ pub fn plans(forest: Forest, least: AtLeast) -> List<Efficient> {
     )
   }
 
-  points = frontier.of(menus)
-  found = points.map(point => Efficient {
-    takes: point.takes,
-    standard_error: fraction.float_ratio(point.variance, variance_scale).sqrt(),
-  })
+  var whole_cost = Nat.zero()
+  for menu in menus { whole_cost = whole_cost.add(menu.costs[menu.costs.size - 1]) }
 
-  proof frontier_is_efficient(
-    found,
-    points,
-    menus,
-    forest.types,
-    least,
-    cost_scale.value(),
-    variance_scale.value(),
-  )
-  found
+  plots = max(menus.sum(menu => menu.costs.size), 1)
+  plot_cost = Fraction { numerator: whole_cost, denominator: natural(plots) }.ceiling()
+  Shortlist { frontiers: Frontiers(menus), variance_scale, plot_cost }
+}
+
+// Adds the plans in the next stretch of costs, which may be none.
+pub fn Shortlist.lengthen(edit self) {
+  @frontiers.extend(@allowance)
+  for point in @frontiers.points()[@plans.size..] {
+    @plans.push(Efficient {
+      takes: point.takes,
+      standard_error: fraction.float_ratio(point.variance, @variance_scale).sqrt(),
+    })
+  }
+
+  // A long stretch has many plans to try for each that's kept, and a short one many menus to read.
+  @allowance = @allowance.add(@allowance.shr(3)).add(@plot_cost)
+}
+
+// The dearest efficient plan is the one that has no error.
+pub fn Shortlist.is_complete(self) -> Bool {
+  @frontiers.points().last() is some(last) and last.variance.is_zero()
 }

@@ -2,6 +2,13 @@ import random
 import ./every_plan { Fewest }
 import ./trials { Stand, Stands }
 
+fn plans(forest: Forest, least: AtLeast) -> List<Efficient> {
+  var shortlist = Shortlist(forest, least)
+  while not shortlist.is_complete() { shortlist.lengthen() }
+
+  shortlist.plans
+}
+
 fn check_plans(stands: [Stand], least: Int) {
   expect plans(trials.forest_of(stands), AtLeast.of(least)).map(found => "{found.takes}")
     == every_plan.efficient(stands, least).map(listed => "{listed.takes}")

@@ -1,6 +1,7 @@
 // Finds the plans that no other beats on both cost and variance, where each of those is a sum over
 // the types. It adds one type at a time, and drops what's beaten so far, since the same choices for
-// the later types would leave it beaten.
+// the later types would leave it beaten. It goes a stretch of costs at a time, from the cheapest,
+// since a large forest has very many such plans, and a search seldom needs more than the first few.
 part proofs/frontiers
 
 import big { Nat }
@@ -8,7 +9,8 @@ import ./plan { Take }
 
 // What one type can add to a plan. Item i of each list is for taking i + 1 plots.
 pub data Menu { fewest: Take, costs: List<Nat>, variances: List<Nat> }
-  where 1 <= fewest <= costs.size and costs.size == variances.size
+  where 1 <= fewest <= costs.size and costs.size == variances.size,
+    every i in fewest..costs.size { costs[fewest - 1].compare(costs[i]) <= 0 }
 
 // A plan for the types so far.
 pub data Point { takes: List<Take>, cost: Nat, variance: Nat }
@@ -64,46 +66,121 @@ pub spec fn covers(points: [Frozen<Point>], cost: Int, variance: Int) -> Bool {
   }
 }
 
-pub spec fn is_frontier(points: [Frozen<Point>], menus: [Menu], count: Int) -> Bool {
+// It's less than the variance of any of the points, if they're in order.
+pub spec fn improves_on(variance: Int, points: [Frozen<Point>]) -> Bool {
+  points.size == 0 or variance < points[points.size - 1].variance.value()
+}
+
+// The points are the frontier as far as they go, except for any that don't improve on `later`.
+pub spec fn is_stretch(
+  points: [Frozen<Point>],
+  menus: [Menu],
+  count: Int,
+  later: [Frozen<Point>],
+) -> Bool {
   is_ordered(points)
     and (every point in points { point.is_true(menus, count) })
     and every takes: List<Take> {
       if is_offered(takes, menus, count) {
-        covers(points, cost_of(takes, menus, count), variance_of(takes, menus, count))
+        cost = cost_of(takes, menus, count)
+        variance = variance_of(takes, menus, count)
+        if improves_on(variance, points) {
+          every point in points { point.cost.value() < cost }
+        } else {
+          covers(points, cost, variance) or not improves_on(variance, later)
+        }
       }
     }
 }
 
-pub fn of(menus: [Menu]) -> Frontier {
-  claim is_frontier(result, menus, menus.size)
+// Item i of `by_count` has the points for the first i types that are still of use.
+pub type Frontiers { pub readonly menus: List<Menu>, by_count: List<Frontier> }
+  claim are_stretches(@by_count, @menus)
 
-  var points: Frontier = [Frozen.of(Point { takes: [], cost: Nat.zero(), variance: Nat.zero() })]
-  for at, menu in menus {
-    // Every plan for the types so far is matched or beaten by one of the points.
-    invariant is_frontier(points, menus, at)
+pub fn Frontiers.new(take menus: List<Menu>) -> Frontiers {
+  claim identical(result.menus, old menus) and result.points().size <= 1
 
-    spec earlier = points
-    points = extended(points, menu)
-    proof one_more_type(points, earlier, menus, at)
-  }
-
-  points
+  var by_count = List.filled(menus.size + 1, Frontier())
+  by_count[0].push(Frozen.of(Point { takes: [], cost: Nat.zero(), variance: Nat.zero() }))
+  Frontiers { menus, by_count }
 }
 
-fn extended(points: Frontier, menu: Menu) -> Frontier {
+// What's been found of the frontier for all the types.
+pub fn Frontiers.points(self) -> [Frozen<Point>] {
+  claim is_stretch(result, @menus, @menus.size, [])
+
+  @by_count[@menus.size]
+}
+
+// Adds the points that cost up to `allowance` more than the cheapest plan does.
+pub fn Frontiers.extend(edit self, allowance: Nat) {
+  claim identical(@menus, old @menus)
+  claim (old self).points().size <= @points().size
+    and every i, point in (old self).points() { identical(@points()[i], point) }
+
+  var limit = allowance
+  for at, menu in @menus {
+    limit = limit.add(menu.costs[menu.fewest - 1])
+    found = next_points(@by_count[at], menu, limit, @by_count[at + 1])
+    @by_count[at + 1].append(found)
+
+    spent = spent_count(@by_count[at], @by_count[at + 1])
+    @by_count[at].remove_range(0, spent)
+  }
+}
+
+// The frontier of the ways to follow one of the points with one more type, among those that cost no
+// more than `limit` and improve on what's `known`.
+fn next_points(points: Frontier, menu: Menu, limit: Nat, known: Frontier) -> Frontier {
   proved require is_ordered(points)
-  claim is_extension(result, points, menu, menu.costs.size + 1)
+  claim is_extension(result, points, menu, limit.value(), known, menu.costs.size + 1)
 
   var kept: Frontier = []
   for wanted in menu.fewest..menu.costs.size + 1 {
-    invariant is_extension(kept, points, menu, wanted)
+    invariant is_extension(kept, points, menu, limit.value(), known, wanted)
 
-    longer = points.map(point => Frozen.of(point.taking(wanted, menu)))
-    prove every i in 0..points.size { longer[i].follows(points[i], wanted, menu) }
+    (start, end) = useful_range(points, wanted, menu, limit, known)
+    if start >= end { continue }
+
+    longer = points[start..end].map(point => Frozen.of(point.taking(wanted, menu)))
+    prove every i in start..end { longer[i - start].follows(points[i], wanted, menu) }
     kept = merged(kept, longer)
   }
 
   kept
+}
+
+// Which of the points would be within `limit` and improve on `known`, with `wanted` plots more.
+fn useful_range(
+  points: Frontier,
+  wanted: Take,
+  menu: Menu,
+  limit: Nat,
+  known: Frontier,
+) -> (Size, Size) {
+  require 1 <= wanted <= menu.costs.size
+  proved require is_ordered(points)
+  claim result.1 <= points.size and every i, point in points {
+    (result.0 <= i < result.1) == is_useful(point, wanted, menu, limit.value(), known)
+  }
+
+  most_cost = limit.checked_sub(menu.costs[wanted - 1]) else return (0, 0)
+  end = points.partition_point(point => point.cost.compare(most_cost) <= 0)
+  best = known.last() else return (0, end)
+  too_much = best.variance.checked_sub(menu.variances[wanted - 1]) else return (0, 0)
+  (points.partition_point(point => point.variance.compare(too_much) >= 0), end)
+}
+
+// How many of the points could never improve on `later`, even if one more type added no variance.
+// The last isn't counted, since it says where the next stretch starts.
+fn spent_count(points: Frontier, later: Frontier) -> Size {
+  proved require is_ordered(points)
+  claim result == 0 or result < points.size
+  claim every i in 0..result { not improves_on(points[i].variance.value(), later) }
+
+  best = later.last() else return 0
+  spent = points.partition_point(point => point.variance.compare(best.variance) >= 0)
+  min(spent, max(points.size - 1, 0))
 }
 
 fn Point.taking(self, wanted: Take, menu: Menu) -> Point {

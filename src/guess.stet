@@ -9,51 +9,63 @@ const trusted_tries = 4
 
 // Takes the estimates to follow a bell curve, and corrects that by the last plan that was counted.
 pub type Guesser {
-  standard_errors: List<F64>,
+  reaches: List<List<Reach>>,  // For each type.
   confidence: F64,
-  first_certain: Int,  // The first plan that seems to have every sample within tolerance.
-  margin: F64,         // The tolerance as a volume, or whatever would explain the last count.
+  tolerance: F64,  // As a volume.
+  margin: F64,     // The same, or whatever would explain the last count.
   tries: Int = 0,
 }
 
-pub fn Guesser.new(
-  forest: Forest,
-  plans: [Efficient],
-  tolerance: Fraction,
-  confidence: Fraction,
-) -> Guesser {
+pub fn Guesser.new(forest: Forest, tolerance: Fraction, confidence: Fraction) -> Guesser {
   margin = to_float(tolerance.mul(Fraction.whole(forest.true_volume())))
   Guesser {
-    standard_errors: plans.map(found => found.standard_error),
+    reaches: forest.types.map(forest_type => reaches_of(forest_type)),
     confidence: to_float(confidence),
-    first_certain: first_certain(forest, plans, margin),
+    tolerance: margin,
     margin,
   }
 }
 
 // A place that's after `low` and before `high`.
-pub fn Guesser.between(self, low: Int, high: Int) -> Int {
+pub fn Guesser.between(self, plans: [Efficient], low: Int, high: Int) -> Int {
   require high - low >= 2
   claim low < result < high
 
-  wanted = errors_holding(@confidence)
-  by_curve = @standard_errors.partition_point(error => error * wanted > @margin)
-  best = if @confidence < 1.0 { min(by_curve, @first_certain) } else { @first_certain }
-
-  // If the curve fits badly, the strides grow until each try halves what's left.
-  half = (high - low) / 2
-  var stride = 1
-  for _ in trusted_tries..@tries + 1 { stride = min(stride * 2, half) }
-
-  best.clamp(low + stride, high - stride)
+  stride = @stride((high - low) / 2)
+  @best(plans).clamp(low + stride, high - stride)
 }
 
-pub fn Guesser.learn(edit self, place: Int, hit_rate: Fraction) {
+// Whether the guess between `low` and the end of the plans could change if dearer ones were added.
+pub fn Guesser.needs_more(self, plans: [Efficient], low: Int) -> Bool {
+  stride = @stride(plans.size + 1)
+  max(@best(plans), low + stride) + stride > plans.size
+}
+
+// The first plan that seems accurate often enough, or the end of the plans if none does.
+fn Guesser.best(self, plans: [Efficient]) -> Int {
+  wanted = errors_holding(@confidence)
+  by_curve = plans.partition_point(found => found.standard_error * wanted > @margin)
+  first_certain = plans.find_where(found => @is_certain(found)) else plans.size
+  if @confidence < 1.0 { min(by_curve, first_certain) } else { first_certain }
+}
+
+// If the curve fits badly, the strides grow until each try halves what's left.
+fn Guesser.stride(self, longest: Int) -> Int {
+  require longest >= 1
+  claim 1 <= result <= longest
+
+  var stride = 1
+  for _ in trusted_tries..@tries + 1 { stride = min(stride * 2, longest) }
+
+  stride
+}
+
+pub fn Guesser.learn(edit self, tried: Efficient, hit_rate: Fraction) {
   @tries += 1
 
   // A share of none or all doesn't show how far off the plan is.
   share = to_float(hit_rate)
-  if 0.0 < share < 1.0 { @margin = @standard_errors[place] * errors_holding(share) }
+  if 0.0 < share < 1.0 { @margin = tried.standard_error * errors_holding(share) }
 }
 
 // How many standard errors each side of a bell curve's middle hold this share of it.
@@ -67,17 +79,15 @@ fn errors_holding(share: F64) -> F64 {
   low
 }
 
-fn first_certain(forest: Forest, plans: [Efficient], margin: F64) -> Int {
-  reaches = forest.types.map(forest_type => reaches_of(forest_type))
-  plans.find_where(found => {
-    var under = 0.0, over = 0.0
-    for i, wanted in found.takes {
-      under += reaches[i][wanted - 1].under
-      over += reaches[i][wanted - 1].over
-    }
+// The plan seems to have every sample within tolerance.
+fn Guesser.is_certain(self, found: Efficient) -> Bool {
+  var under = 0.0, over = 0.0
+  for i, wanted in found.takes {
+    under += @reaches[i][wanted - 1].under
+    over += @reaches[i][wanted - 1].over
+  }
 
-    max(under, over) <= margin
-  }) else panic("the dearest plan has no error")
+  max(under, over) <= @tolerance
 }
 
 // How far a type's lowest and highest estimates are from its true volume.

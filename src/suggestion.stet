@@ -1,6 +1,6 @@
 // Searches the efficient plans for one that's accurate often enough, while the one before it isn't.
 import ./at_least { AtLeast }
-import ./efficient
+import ./efficient { Efficient, Shortlist }
 import ./forest { Forest }
 import ./fraction { Fraction }
 import ./guess { Guesser }
@@ -33,6 +33,23 @@ pub spec fn is_sound(
     and is_never_undercut
 }
 
+// The efficient plan just before this one, if there is one, isn't accurate often enough.
+spec fn follows_a_miss(
+  takes: [Int],
+  forest: Forest,
+  tolerance: Fraction,
+  confidence: Fraction,
+  least: AtLeast,
+) -> Bool {
+  any plans: List<Efficient> {
+    efficient.are_efficient(plans, forest.types, least) and any at in 0..plans.size {
+      plans[at].takes == takes
+        and (at == 0
+          or not samples.is_accurate(forest.types, plans[at - 1].takes, tolerance, confidence))
+    }
+  }
+}
+
 // Calls `on_tried` after counting each plan. Only one plan's counts are held at a time, so that the
 // search takes no more memory than was forecast.
 pub fn find(
@@ -47,14 +64,8 @@ pub fn find(
     result.name == "suggested" and is_sound(result.takes, forest, tolerance, confidence, least)
   }
 
-  // The efficient plan just before it, if there is one, isn't accurate often enough.
   claim if succeeds {
-    spec all = efficient.plans(forest, least)
-    any at in 0..all.size {
-      all[at].takes == result.takes
-        and (at == 0
-          or not samples.is_accurate(forest.types, all[at - 1].takes, tolerance, confidence))
-    }
+    follows_a_miss(result.takes, forest, tolerance, confidence, least)
   }
 
   // Each plan is checked before it's counted, and one that's too large isn't passed over.
@@ -64,28 +75,37 @@ pub fn find(
 
   claim succeeds == not check_size failed _
 
-  plans = efficient.plans(forest, least)
-  var guesser = Guesser(forest, plans, tolerance, confidence)
+  var shortlist = Shortlist(forest, least), guesser = Guesser(forest, tolerance, confidence)
 
   // The plan at `low` isn't accurate often enough, and the one at `high` is. Each starts just
   // outside the list.
-  var low = -1, high = plans.size
-  while high - low > 1 {
-    invariant -1 <= low < high <= plans.size
+  var low = -1, high = shortlist.plans.size
+  loop {
+    invariant -1 <= low < high <= shortlist.plans.size
     invariant low == -1
-      or not samples.is_accurate(forest.types, plans[low].takes, tolerance, confidence)
-    invariant high == plans.size
-      or samples.is_accurate(forest.types, plans[high].takes, tolerance, confidence)
+      or not samples.is_accurate(forest.types, shortlist.plans[low].takes, tolerance, confidence)
+    invariant high == shortlist.plans.size
+      or samples.is_accurate(forest.types, shortlist.plans[high].takes, tolerance, confidence)
 
-    place = guesser.between(low, high)
-    proposal = Plan { name, takes: plans[place].takes }
+    // The list is kept long enough for each guess to be what it would be with every plan listed.
+    is_open = high == shortlist.plans.size and not shortlist.is_complete()
+    if is_open and guesser.needs_more(shortlist.plans, low) {
+      shortlist.lengthen()
+      high = shortlist.plans.size
+      continue
+    }
+
+    if high - low == 1 { break }
+
+    place = guesser.between(shortlist.plans, low, high)
+    proposal = Plan { name, takes: shortlist.plans[place].takes }
     tried = count(forest, proposal, tolerance, limit)
     on_tried(proposal, tried)
-    guesser.learn(place, tried.hit_rate)
+    guesser.learn(shortlist.plans[place], tried.hit_rate)
     if tried.is_accurate(confidence) { high = place } else { low = place }
   }
 
-  found = plans.get(high) else panic("the dearest plan has no error")
+  found = shortlist.plans.get(high) else panic("the dearest plan has no error")
   Plan { name, takes: found.takes }
 }
 

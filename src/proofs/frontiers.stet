@@ -26,9 +26,31 @@ spec fn Point.follows(self, earlier: Point, wanted: Int, menu: Menu) -> Bool {
     and @variance.value() == earlier.variance.value() + item(menu.variances, wanted)
 }
 
-// `kept` is the frontier of the ways to follow one of the points with fewer than `end` plots.
-spec fn is_extension(kept: [Frozen<Point>], points: [Frozen<Point>], menu: Menu, end: Int) -> Bool {
+spec fn is_useful(
+  point: Point,
+  wanted: Int,
+  menu: Menu,
+  limit: Int,
+  known: [Frozen<Point>],
+) -> Bool {
+  point.cost.value() + item(menu.costs, wanted) <= limit
+    and improves_on(point.variance.value() + item(menu.variances, wanted), known)
+}
+
+// `kept` is the frontier of the useful ways to follow one of the points with fewer than `end`
+// plots.
+spec fn is_extension(
+  kept: [Frozen<Point>],
+  points: [Frozen<Point>],
+  menu: Menu,
+  limit: Int,
+  known: [Frozen<Point>],
+  end: Int,
+) -> Bool {
   is_ordered(kept)
+    and (every longer in kept {
+      longer.cost.value() <= limit and improves_on(longer.variance.value(), known)
+    })
     and (every longer in kept {
       any point in points {
         any wanted in menu.fewest..end { longer.follows(point, wanted, menu) }
@@ -36,13 +58,24 @@ spec fn is_extension(kept: [Frozen<Point>], points: [Frozen<Point>], menu: Menu,
     })
     and every point in points {
       every wanted in menu.fewest..end {
-        covers(
-          kept,
-          point.cost.value() + item(menu.costs, wanted),
-          point.variance.value() + item(menu.variances, wanted),
-        )
+        if is_useful(point, wanted, menu, limit, known) {
+          covers(
+            kept,
+            point.cost.value() + item(menu.costs, wanted),
+            point.variance.value() + item(menu.variances, wanted),
+          )
+        }
       }
     }
+}
+
+spec fn are_stretches(by_count: [Frontier], menus: [Menu]) -> Bool {
+  by_count.size == menus.size + 1
+    and by_count[0].size == 1
+    and (every count in 0..menus.size {
+      is_stretch(by_count[count], menus, count, by_count[count + 1])
+    })
+    and is_stretch(by_count[menus.size], menus, menus.size, [])
 }
 
 proof fn later_takes_add_nothing(takes: [Int], start: [Int], menus: [Menu], count: Int) {
@@ -52,23 +85,4 @@ proof fn later_takes_add_nothing(takes: [Int], start: [Int], menus: [Menu], coun
   claim variance_of(takes, menus, count) == variance_of(start, menus, count)
 
   if count > 0 { later_takes_add_nothing(takes, start, menus, count - 1) }
-}
-
-proof fn one_more_type(kept: [Frozen<Point>], points: [Frozen<Point>], menus: [Menu], at: Int) {
-  require 0 <= at < menus.size, is_frontier(points, menus, at)
-  require is_extension(kept, points, menus[at], menus[at].costs.size + 1)
-  claim is_frontier(kept, menus, at + 1)
-
-  prove every longer in kept { longer.is_true(menus, at + 1) } by {
-    later_takes_add_nothing(longer.takes, longer.takes[..at], menus, at)
-  }
-
-  prove every takes: List<Take> {
-    if is_offered(takes, menus, at + 1) {
-      covers(kept, cost_of(takes, menus, at + 1), variance_of(takes, menus, at + 1))
-    }
-  } by {
-    spec start: List<Take> = takes[..at]
-    later_takes_add_nothing(takes, start, menus, at)
-  }
 }
