@@ -50,14 +50,23 @@ pub spec fn are_efficient(found: [Efficient], types: [ForestType], least: AtLeas
 // The cheapest of the efficient plans, in order of cost. It's lengthened as far as a search needs.
 pub type Shortlist {
   pub readonly plans: List<Efficient> = [],
+  pub readonly source: ProofOnly<Source>,
   frontiers: Frontiers,
   variance_scale: Nat,
   plot_cost: Nat,               // What an average plot costs, on the menus' scale.
   allowance: Nat = Nat.zero(),  // How much more than the cheapest plan the next ones may cost.
 }
+  claim are_efficient(@plans, @source.types, @source.least)
+  claim are_menus_for(@frontiers.menus, @source, @variance_scale.value())
+  claim are_first_points(@plans, @frontiers.points())
+
+// What a shortlist was made from.
+pub spec data Source { types: List<ForestType>, least: AtLeast, cost_scale: Int }
 
 // It starts empty. Only plans that meet `least` are considered.
 pub fn Shortlist.new(forest: Forest, least: AtLeast) -> Shortlist {
+  claim identical(result.source.types, forest.types) and identical(result.source.least, least)
+
   // Whole numbers are much quicker to add and compare than fractions.
   costs = List.filled_by(forest.types.size, i => walking.of_each_take(forest, i))
   variances = forest.types.map(forest_type => variance.of_each_take(forest_type))
@@ -94,18 +103,37 @@ pub fn Shortlist.new(forest: Forest, least: AtLeast) -> Shortlist {
 
   plots = max(menus.sum(menu => menu.costs.size), 1)
   plot_cost = Fraction { numerator: whole_cost, denominator: natural(plots) }.ceiling()
-  Shortlist { frontiers: Frontiers(menus), variance_scale, plot_cost }
+  Shortlist {
+    source: proof_only(Source { types: forest.types, least, cost_scale: cost_scale.value() }),
+    frontiers: Frontiers(menus),
+    variance_scale,
+    plot_cost,
+  }
 }
 
 // Adds the plans in the next stretch of costs, which may be none.
 pub fn Shortlist.lengthen(edit self) {
+  claim identical(@source, old @source)
+  claim (old @plans).size <= @plans.size
+    and every i, kept in old @plans { @plans[i].takes == kept.takes }
+
   @frontiers.extend(@allowance)
-  for point in @frontiers.points()[@plans.size..] {
-    @plans.push(Efficient {
-      takes: point.takes,
-      standard_error: fraction.float_ratio(point.variance, @variance_scale).sqrt(),
-    })
-  }
+  points = @frontiers.points()
+  found = points[@plans.size..].map(point => Efficient {
+    takes: point.takes,
+    standard_error: fraction.float_ratio(point.variance, @variance_scale).sqrt(),
+  })
+
+  @plans.append(found)
+  proof frontier_is_efficient(
+    @plans,
+    points,
+    @frontiers.menus,
+    @source.types,
+    @source.least,
+    @source.cost_scale,
+    @variance_scale.value(),
+  )
 
   // A long stretch has many plans to try for each that's kept, and a short one many menus to read.
   @allowance = @allowance.add(@allowance.shr(3)).add(@plot_cost)

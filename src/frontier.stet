@@ -82,15 +82,27 @@ pub spec fn is_stretch(
     and (every point in points { point.is_true(menus, count) })
     and every takes: List<Take> {
       if is_offered(takes, menus, count) {
-        cost = cost_of(takes, menus, count)
-        variance = variance_of(takes, menus, count)
-        if improves_on(variance, points) {
-          every point in points { point.cost.value() < cost }
-        } else {
-          covers(points, cost, variance) or not improves_on(variance, later)
-        }
+        has_place(points, later, cost_of(takes, menus, count), variance_of(takes, menus, count))
       }
     }
+}
+
+// A plan is still to come after the points, or is covered by one, or is of no more use.
+pub spec fn has_place(
+  points: [Frozen<Point>],
+  later: [Frozen<Point>],
+  cost: Int,
+  variance: Int,
+) -> Bool {
+  if improves_on(variance, points) {
+    every point in points { point.cost.value() < cost }
+  } else {
+    covers(points, cost, variance) or not improves_on(variance, later)
+  }
+}
+
+pub spec fn is_prefix(points: [Frozen<Point>], longer: [Frozen<Point>]) -> Bool {
+  points.size <= longer.size and every i in 0..points.size { identical(longer[i], points[i]) }
 }
 
 // Item i of `by_count` has the points for the first i types that are still of use.
@@ -98,7 +110,7 @@ pub type Frontiers { pub readonly menus: List<Menu>, by_count: List<Frontier> }
   claim are_stretches(@by_count, @menus)
 
 pub fn Frontiers.new(take menus: List<Menu>) -> Frontiers {
-  claim identical(result.menus, old menus) and result.points().size <= 1
+  claim identical(result.menus, old menus)
 
   var by_count = List.filled(menus.size + 1, Frontier())
   by_count[0].push(Frozen.of(Point { takes: [], cost: Nat.zero(), variance: Nat.zero() }))
@@ -115,17 +127,23 @@ pub fn Frontiers.points(self) -> [Frozen<Point>] {
 // Adds the points that cost up to `allowance` more than the cheapest plan does.
 pub fn Frontiers.extend(edit self, allowance: Nat) {
   claim identical(@menus, old @menus)
-  claim (old self).points().size <= @points().size
-    and every i, point in (old self).points() { identical(@points()[i], point) }
+  claim is_prefix((old self).points(), @points())
 
   var limit = allowance
+  proof first_stretch_reaches(@by_count, @menus, limit.value())
   for at, menu in @menus {
+    invariant are_stretches(@by_count, @menus) and reaches(@by_count[at], @menus, at, limit.value())
+    invariant is_prefix((old @by_count)[@menus.size], @by_count[@menus.size])
+
+    spec before = @by_count
+    spec earlier_limit = limit.value()
     limit = limit.add(menu.costs[menu.fewest - 1])
     found = next_points(@by_count[at], menu, limit, @by_count[at + 1])
-    @by_count[at + 1].append(found)
+    @by_count[at + 1].extend(found)
 
     spent = spent_count(@by_count[at], @by_count[at + 1])
     @by_count[at].remove_range(0, spent)
+    proof one_more_type(@by_count, before, found, spent, @menus, at, earlier_limit, limit.value())
   }
 }
 

@@ -304,6 +304,17 @@ proof fn sums_compare(
   )
 }
 
+spec fn are_menus_for(menus: [Menu], source: Source, variance_scale: Int) -> Bool {
+  are_menus(menus, source.types, source.cost_scale, variance_scale)
+    and every i in 0..source.types.size {
+      menus[i].fewest == min(source.least.plots.value(), source.types[i].plots.size)
+    }
+}
+
+spec fn are_first_points(found: [Efficient], points: [Frozen<Point>]) -> Bool {
+  found.size <= points.size and every i in 0..found.size { found[i].takes == points[i].takes }
+}
+
 proof fn frontier_is_efficient(
   found: [Efficient],
   points: [Frozen<Point>],
@@ -341,4 +352,21 @@ proof fn frontier_is_efficient(
   }
 
   prove every i in 0..found.size { is_efficient(found[i].takes, types, least) }
+  prove every i in 1..found.size { not is_as_cheap(types, found[i].takes, found[i - 1].takes) }
+  prove every other: List<Take> {
+    if is_allowed(other, types, least) {
+      (any kept in found { is_as_good(types, kept.takes, other) })
+        or every kept in found { not is_as_cheap(types, other, kept.takes) }
+    }
+  } by {
+    spec cost = cost_of(other, menus, count)
+    spec variance = variance_of(other, menus, count)
+    prove every i in 0..found.size {
+      is_as_cheap(types, other, found[i].takes) == (cost <= points[i].cost.value())
+        and is_as_good(types, found[i].takes, other)
+          == (points[i].cost.value() <= cost and points[i].variance.value() <= variance)
+    }
+
+    cases frontier.improves_on(variance, points)
+  }
 }
