@@ -130,10 +130,9 @@ pub fn Frontiers.extend(edit self, allowance: Nat) {
   claim is_prefix((old self).points(), @points())
 
   var limit = allowance
-  proof first_stretch_reaches(@by_count, @menus, limit.value())
   for at, menu in @menus {
+    // Every plan for the types so far that's within the limit has been found, or is beaten.
     invariant are_stretches(@by_count, @menus) and reaches(@by_count[at], @menus, at, limit.value())
-    invariant is_prefix((old @by_count)[@menus.size], @by_count[@menus.size])
 
     spec before = @by_count
     spec earlier_limit = limit.value()
@@ -161,7 +160,6 @@ fn next_points(points: Frontier, menu: Menu, limit: Nat, known: Frontier) -> Fro
     if start >= end { continue }
 
     longer = points[start..end].map(point => Frozen.of(point.taking(wanted, menu)))
-    prove every i in start..end { longer[i - start].follows(points[i], wanted, menu) }
     kept = merged(kept, longer)
   }
 

@@ -56,7 +56,6 @@ fn packed(tally: [Entry], step: Int, width: Size) -> Nat {
   lowest = tally[0].total
   var limbs = List<u64>()
   for at, entry in tally {
-    invariant are_in_slots(listed(tally[..at]), lowest, step)
     invariant big.limbs_value(limbs)
       == packed_from(listed(tally[..at]), lowest, step, base_of(width))
 
@@ -67,8 +66,6 @@ fn packed(tally: [Entry], step: Int, width: Size) -> Nat {
     limbs.extend(entry.count.limbs)
     proof put_digit(before, padded, entry.count.limbs, slot, width)
     proof pack_entry(listed(tally[..at]), entry, lowest, step, base_of(width))
-    prove listed(tally[..at + 1])
-      == listed(tally[..at]) + repeated(entry.total, entry.count.value())
   }
 
   Nat.from_limbs(limbs)
@@ -93,7 +90,6 @@ fn unpacked(
   while start < limbs.size {
     // The totals below this slot have their counts, and the rest are still packed.
     invariant slot >= 0 and 0 <= start <= limbs.size
-    invariant is_rising(tally) and has_no_zero(tally)
     invariant every entry in tally { entry.total < lowest + slot * step }
     invariant counts_below(tally, totals, lowest + slot * step)
     invariant big.limbs_value(limbs[start..])
@@ -102,13 +98,11 @@ fn unpacked(
     end = min(start + width, limbs.size)
     count = Nat.from_limbs(limbs[start..end])
     proof take_digit(limbs[start..end], limbs[end..], totals, lowest, slot, step, width)
-    prove limbs[start..] == limbs[start..end] + limbs[end..]
     if not count.is_zero() { tally.push(Entry { total: lowest + slot * step, count }) }
 
     slot += 1
     start = end
   }
 
-  proof nothing_is_left(totals, lowest + slot * step, step, base_of(width))
   tally
 }

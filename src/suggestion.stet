@@ -81,8 +81,6 @@ pub fn find(
   // outside the list.
   var low = -1, high = shortlist.plans.size
   loop {
-    invariant identical(shortlist.source.types, forest.types)
-      and identical(shortlist.source.least, least)
     invariant -1 <= low < high <= shortlist.plans.size
     invariant low == -1
       or not samples.is_accurate(forest.types, shortlist.plans[low].takes, tolerance, confidence)

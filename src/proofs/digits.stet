@@ -45,8 +45,6 @@ proof fn put_digit(before: [u64], padded: [u64], digit: [u64], slot: Int, width:
 
   big.value_of_zeros(padded[before.size..])
   big.value_of_concat(before, padded[before.size..])
-  prove padded == before + padded[before.size..]
-  big.value_of_concat(padded, digit)
   place_of_digit(slot, width)
 }
 
@@ -62,7 +60,6 @@ proof fn pack_entry(totals: [Int], entry: Entry, lowest: Int, step: Int, base: I
       + entry.count.value() * big.power(base, (entry.total - lowest) / step)
 
   sum_of_repeated(entry.total, entry.count.value(), total => place_of(total - lowest, step, base))
-  prove divides(step, entry.total - lowest)
   prove every total in added { total == entry.total } by {
     count_in_repeated(entry.total, entry.count.value(), total)
   }
@@ -73,7 +70,6 @@ proof fn places_multiply(one: Int, other: Int, step: Int, base: Int) {
   claim divides(step, one + other)
   claim place_of(one + other, step, base) == place_of(one, step, base) * place_of(other, step, base)
 
-  big.division_is_unique(one + other, step, one / step + other / step, 0)
   big.exponents_add(base, one / step, other / step)
 }
 
@@ -91,7 +87,6 @@ proof fn packed_shift(totals: [Int], lowest: Int, shift: Int, least: Int, step: 
     spec others = totals[..totals.size - 1]
     packed_shift(others, lowest, shift, least, step, base)
     places_multiply(last - lowest, shift - least, step, base)
-    prove shifted(totals, shift) == shifted(others, shift) + [last + shift]
   }
 }
 
@@ -115,7 +110,6 @@ proof fn packed_sums(
     spec others = seconds[..seconds.size - 1]
     packed_sums(firsts, first_lowest, others, second_lowest, step, base)
     packed_shift(firsts, first_lowest, last, second_lowest, step, base)
-    prove sums(firsts, seconds) == sums(firsts, others) + shifted(firsts, last)
   }
 }
 
@@ -126,13 +120,6 @@ proof fn place_above(distance: Int, slot: Int, step: Int, base: Int) {
 
   claim not (0 < above < step)
   claim place_of(above, step, base) == Int(above == 0) + base * place_of(above - step, step, base)
-
-  spec steps = distance / step - slot
-  prove above == steps * step
-  if steps >= 1 {
-    big.division_is_unique(above, step, steps, 0)
-    big.division_is_unique(above - step, step, steps - 1, 0)
-  }
 }
 
 proof fn lowest_digit(totals: [Int], lowest: Int, slot: Int, step: Int, base: Int) {
@@ -184,15 +171,4 @@ proof fn take_digit(
     packed_from(totals, from + step, step, base),
     totals.count_of(from),
   )
-}
-
-proof fn nothing_is_left(totals: [Int], from: Int, step: Int, base: Int) {
-  require step >= 1, base >= 1
-  decreases totals.size
-  claim packed_from(totals, from, step, base) >= 0
-  claim if packed_from(totals, from, step, base) == 0 {
-    every total in totals { total < from }
-  }
-
-  if totals.size > 0 { nothing_is_left(totals[..totals.size - 1], from, step, base) }
 }

@@ -96,13 +96,6 @@ spec fn reaches(points: [Frozen<Point>], menus: [Menu], count: Int, limit: Int) 
   }
 }
 
-proof fn first_stretch_reaches(by_count: [Frontier], menus: [Menu], limit: Int) {
-  require are_stretches(by_count, menus)
-  claim reaches(by_count[0], menus, 0, limit)
-
-  prove by_count[0][0].is_true(menus, 0)
-}
-
 // Every plan for one more type that's within the limit, and improves on what's known, is found.
 proof fn extension_is_whole(
   found: [Frozen<Point>],
@@ -125,9 +118,6 @@ proof fn extension_is_whole(
     }
   } by {
     spec start: List<Take> = takes[..at]
-    later_takes_add_nothing(takes, start, menus, at)
-    prove is_offered(start, menus, at)
-    prove item(menus[at].costs, menus[at].fewest) <= item(menus[at].costs, takes[at])
     prove covers(points, cost_of(start, menus, at), variance_of(start, menus, at))
   }
 }
@@ -154,78 +144,7 @@ proof fn next_stretch(
     later_takes_add_nothing(point.takes, point.takes[..at], menus, at)
   }
 
-  prove every point in found {
-    every earlier in known { earlier.cost.value() < point.cost.value() }
-  }
-
-  prove is_ordered(longer)
-
   extension_is_whole(found, points, known, menus, at, earlier_limit, limit)
-  prove every takes: List<Take> {
-    if is_offered(takes, menus, at + 1) {
-      has_place(longer, later, cost_of(takes, menus, at + 1), variance_of(takes, menus, at + 1))
-        and (cost_of(takes, menus, at + 1) > limit
-          or not improves_on(variance_of(takes, menus, at + 1), longer))
-    }
-  } by {
-    place_in_longer(
-      longer,
-      known,
-      found,
-      later,
-      limit,
-      cost_of(takes, menus, at + 1),
-      variance_of(takes, menus, at + 1),
-    )
-  }
-}
-
-proof fn place_in_longer(
-  longer: [Frozen<Point>],
-  known: [Frozen<Point>],
-  found: [Frozen<Point>],
-  later: [Frozen<Point>],
-  limit: Int,
-  cost: Int,
-  variance: Int,
-) {
-  require identical(longer, known + found),
-    is_ordered(longer),
-    has_place(known, later, cost, variance)
-  require every point in found { point.cost.value() <= limit }
-  require if cost <= limit and improves_on(variance, known) { covers(found, cost, variance) }
-  claim has_place(longer, later, cost, variance)
-  claim cost > limit or not improves_on(variance, longer)
-
-  prove covers(longer, cost, variance)
-    == (covers(known, cost, variance) or covers(found, cost, variance))
-}
-
-// Dropping the spent points loses no plan that's still of use, and the stretch ends where it did.
-proof fn without_spent(
-  rest: [Frozen<Point>],
-  points: [Frozen<Point>],
-  spent: Int,
-  known: [Frozen<Point>],
-  longer: [Frozen<Point>],
-  menus: [Menu],
-  count: Int,
-) {
-  require is_stretch(points, menus, count, known), is_ordered(longer), is_prefix(known, longer)
-  require spent == 0 or 0 < spent < points.size, identical(rest, points[spent..])
-  require every i in 0..spent { not improves_on(points[i].variance.value(), longer) }
-  claim is_stretch(rest, menus, count, longer)
-}
-
-proof fn same_end(
-  points: [Frozen<Point>],
-  menus: [Menu],
-  count: Int,
-  later: [Frozen<Point>],
-  rest: [Frozen<Point>],
-) {
-  require is_stretch(points, menus, count, later), identical(rest.last(), later.last())
-  claim is_stretch(points, menus, count, rest)
 }
 
 proof fn one_more_type(
@@ -270,8 +189,4 @@ proof fn one_more_type(
     earlier_limit,
     limit,
   )
-  without_spent(after[at], before[at], spent, before[at + 1], after[at + 1], menus, at)
-  if at > 0 {
-    same_end(before[at - 1], menus, at - 1, before[at], after[at])
-  }
 }

@@ -366,7 +366,5 @@ proof fn frontier_is_efficient(
         and is_as_good(types, found[i].takes, other)
           == (points[i].cost.value() <= cost and points[i].variance.value() <= variance)
     }
-
-    cases frontier.improves_on(variance, points)
   }
 }
