@@ -7,7 +7,7 @@ import subprocess
 
 
 def seconds_and_report(forest):
-    """Returns one run's processor time, and its report without the line that lists the types."""
+    """Returns one run's processor time, and its report with no heading and its factors sorted."""
     with open("plots.csv", "w") as plots:
         print("plot,type,volume,cost", file=plots)
         for name, volumes, _ in forest:
@@ -21,7 +21,9 @@ def seconds_and_report(forest):
     before = resource.getrusage(resource.RUSAGE_CHILDREN).ru_utime
     output = subprocess.run(command, check=True, capture_output=True, text=True).stdout
     seconds = resource.getrusage(resource.RUSAGE_CHILDREN).ru_utime - before
-    return seconds, [line for line in output.splitlines() if not line.startswith("Plan A")]
+    lines = [line for line in output.splitlines() if not line.startswith("Plan A")]
+    lines[3] = sorted(lines[3].removeprefix("  Scale up by").strip().split(", "))
+    return seconds, lines
 
 
 def check_orders(sizes, takes):
