@@ -8,12 +8,11 @@ import ./forest { Forest }
 import ./memory_limit { MemoryLimit }
 import ./oversize
 import ./percent { Percent }
-import ./plan { Plan, Refusal }
+import ./plan { Plan }
 import ./rehearsal { Candidate, are_candidates, is_right_choice }
 import ./report
 import ./samples
 import ./sheet { Mistake }
-import ./spread { TooLarge }
 import ./suggestion
 
 // Counts how many of each plan's samples would estimate a forest's timber volume within tolerance,
@@ -77,12 +76,8 @@ fn try_plan(tract: Forest, proposal: Plan, options: Options) -> Candidate? {
   }
 
   print(report.plan_heading(tract, proposal))
-  found = rehearsal.rehearse(tract, proposal, options.tolerance.share) catch e {
-    match e {
-      Refusal(reason) => print(report.refusal(reason))
-      TooLarge(_) => panic("each plan's size was checked before any was tried")
-    }
-
+  found = rehearsal.rehearse(tract, proposal, options.tolerance.share) catch refusal {
+    print(report.refusal(refusal))
     return none
   }
 

@@ -804,7 +804,7 @@ test "a damaged file is read or refused, without a panic" (
       tract,
       proposal,
       fraction.Fraction.whole(fraction.natural(0)),
-    ) catch Refusal(_) {
+    ) catch plan.Refusal(_) {
       continue
     }
 

@@ -63,7 +63,7 @@ pub spec fn is_right_choice(
 
 pub data Rehearsal { candidate: Candidate, spread: Spread, score: Score }
 
-// Fails with a Refusal if the plan can't be used.
+// Fails with a Refusal if the plan can't be used. Check its size first, by `oversize`.
 pub fn rehearse(forest: Forest, proposal: Plan, tolerance: Fraction) -> Rehearsal {
   require proposal.takes.size == forest.types.size
 

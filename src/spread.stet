@@ -32,9 +32,6 @@ pub spec fn Spread.totals(self) -> [Int] { samples.sums(listed(@longer), listed(
 
 pub type Scale = Int where it >= 1
 
-// The plan's totals wouldn't fit in an Int.
-pub data TooLarge {}
-
 // How many samples give this estimate.
 pub data Frequency { estimate: Fraction, count: Nat }
 
@@ -44,26 +41,23 @@ pub data Band { from: Nat, below: Nat, count: Nat }
 // How many samples miss the tolerance on each side, and how many don't.
 pub data Score { too_low: Nat, within: Nat, too_high: Nat }
 
+// The plan has to have an `exact_scale`, which is one of `oversize`'s checks.
 pub fn Spread.of(forest: Forest, takes: [Take]) -> Spread {
   require takes.size == forest.types.size
   require every i, forest_type in forest.types { 1 <= takes[i] <= forest_type.plots.size }
 
   // Every possible sample is counted once, under its own estimate, and nothing is rounded.
-  claim if succeeds {
-    samples.is_exact_plan(forest.types, takes, result.scale)
-      and is_permutation(
-        result.totals(),
-        samples.estimates(forest.types, takes, result.scale, takes.size),
-      )
-  }
+  claim samples.is_exact_plan(forest.types, takes, result.scale)
+    and is_permutation(
+      result.totals(),
+      samples.estimates(forest.types, takes, result.scale, takes.size),
+    )
 
-  claim if succeeds {
-    samples.are_factors(result.factors, forest.types, takes, result.scale)
-  }
+  claim samples.are_factors(result.factors, forest.types, takes, result.scale)
+  claim exact_scale(forest.types, takes) == some(result.scale)
 
-  claim fails == (exact_scale(forest.types, takes) is none)
-
-  scale = exact_scale(forest.types, takes) else fail TooLarge {}
+  scale =
+    exact_scale(forest.types, takes) else panic("a plan's size is checked before it's counted")
   tallies = List.filled_by(takes.size, i => type_tally(forest.types[i], takes[i], scale))
   proof samples.estimates_are_all_sums(forest.types, takes, scale, tallies.map(t => listed(t)))
   var (left, right) = halves.of(tallies)

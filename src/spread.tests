@@ -58,17 +58,15 @@ test "the variance matches a list of every sample" (stands: Stands) {
   expect spread_of(stands).variance().exact_text() == expected.exact_text()
 }
 
-test "totals that don't fit are refused, and the largest that fit are exact" {
+test "totals that don't fit have no scale, and the largest that fit are exact" {
   largest = Int.max_value() / 2 - 1
   expect shown(Spread.of(forest_with([[0, largest]]), [1]).frequencies())
     == [("0", "1"), ("{2 * largest}", "1")]
-  expect Spread.of(forest_with([[0, largest + 1]]), [1]) fails TooLarge {}
+  expect exact_scale(forest_with([[0, largest + 1]]).types, [1]) is none
 
   primes: List<Take> = [2, 3, 5, 7, 11, 13, 17, 19, 23, 29, 31, 37, 41, 43, 47, 53]
-  expect Spread.of(
-    forest_with(primes.map(prime => List.filled(prime + 1, 0))),
-    primes,
-  ) fails TooLarge {}
+  forest = forest_with(primes.map(prime => List.filled(prime + 1, 0)))
+  expect exact_scale(forest.types, primes) is none
 }
 
 // A type of `plots` plots, of which all but one are bare.
@@ -96,7 +94,7 @@ test "near the limit, a plan is counted exactly or is too large, as NOTES.md say
   }
 
   if ceiling > Int.max_value() {
-    expect Spread.of(forest, takes) fails TooLarge {}
+    expect exact_scale(forest.types, takes) is none
     return
   }
 

@@ -114,7 +114,7 @@ fn count(forest: Forest, proposal: Plan, tolerance: Fraction, limit: MemoryLimit
 
   check_size(forest, proposal, false, limit)
   found = rehearsal.rehearse(forest, proposal, tolerance) catch _ {
-    panic("an efficient plan isn't refused, and its size was checked")
+    panic("an efficient plan isn't refused")
   }
 
   found.candidate
