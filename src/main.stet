@@ -158,24 +158,20 @@ fn suggest(tract: Forest, options: Options) -> Plan {
   }
 
   // It's only stopped if a plan fails the checks of size.
-  claim before report.search_stopped(_, _, _) { suggestion.check_size failed _ }
+  claim if fails { oversize.check failed _ }
 
-  {
-    found = suggestion.find(
-      tract,
-      options.tolerance.share,
-      options.confidence.share,
-      options.least(),
-      options.memory_limit,
-      (proposal, tried) => log(report.tried(tract, proposal, tried)),
-    )
+  found = suggestion.find(
+    tract,
+    options.tolerance.share,
+    options.confidence.share,
+    options.least(),
+    options.memory_limit,
+    (proposal, tried) => log(report.tried(tract, proposal, tried)),
+  )
 
-    // The search lists no estimates, so only this plan's forecast includes them.
-    suggestion.check_size(tract, found, options.every_estimate, options.memory_limit)
-    found
-  } catch stop {
-    fail Failure.too_large(report.search_stopped(tract, stop, options.memory_limit))
-  }
+  // The search lists no estimates, so only this plan's forecast includes them.
+  oversize.check(tract, [found], options.every_estimate, options.memory_limit)
+  found
 }
 
 // Prints the report, and returns the plan that it names.
@@ -244,9 +240,9 @@ fn run(options: Options) -> Candidate? {
     }
   }
 
-  // The run is only stopped as too large if some plan is.
+  // The run is only stopped as too large if a plan in the file is, or one in the search.
   claim before report.too_large(_, _, _) {
-    any read_inputs(_) returned inputs {
+    suggest failed _ or any read_inputs(_) returned inputs {
       any proposal in inputs.proposals {
         not oversize.is_small_enough(
           proposal, inputs.tract, options.every_estimate, options.memory_limit,
@@ -262,12 +258,12 @@ fn run(options: Options) -> Candidate? {
   var Inputs { tract, proposals } = read_inputs(options)
 
   // A plan that's too large might be the cheapest, so none can be chosen without it.
-  oversized = oversize.find_all(tract, proposals, options.every_estimate, options.memory_limit)
-  if not oversized.is_empty() {
-    fail Failure.too_large(report.too_large(tract, oversized, options.memory_limit))
+  {
+    oversize.check(tract, proposals, options.every_estimate, options.memory_limit)
+    if options.suggest { proposals.push(suggest(tract, options)) }
+  } catch oversize.TooLarge(stop) {
+    fail Failure.too_large(report.too_large(tract, stop.plans, options.memory_limit))
   }
-
-  if options.suggest { proposals.push(suggest(tract, options)) }
 
   compare(tract, proposals, options)
 }

@@ -7,6 +7,9 @@ import ./plan { Plan }
 import ./samples
 import ./spread
 
+// The plans that failed the checks, in the order that they were given.
+pub data TooLarge { plans: List<Oversized> }
+
 pub data Oversized { proposal: Plan, reason: Reason }
 pub type Reason = uncountable | over_limit(megabytes: Nat)
 
@@ -24,7 +27,17 @@ pub spec fn is_small_enough(
   }
 }
 
-pub fn find_all(
+// The checks of size, which every plan has to pass before it's counted. `lists_all` adds the
+// listing of every estimate to the forecast.
+pub fn check(forest: Forest, proposals: [Plan], lists_all: Bool, limit: MemoryLimit) {
+  claim succeeds
+    == every proposal in proposals { is_small_enough(proposal, forest, lists_all, limit) }
+
+  plans = find_all(forest, proposals, lists_all, limit)
+  if not plans.is_empty() { fail TooLarge { plans } }
+}
+
+fn find_all(
   forest: Forest,
   proposals: [Plan],
   lists_all: Bool,
@@ -53,7 +66,7 @@ pub fn find_all(
 }
 
 // Why the plan is too large, if it is.
-pub fn reason(forest: Forest, proposal: Plan, lists_all: Bool, limit: MemoryLimit) -> Reason? {
+fn reason(forest: Forest, proposal: Plan, lists_all: Bool, limit: MemoryLimit) -> Reason? {
   claim (result is none) == is_small_enough(proposal, forest, lists_all, limit)
 
   if proposal.refusal(forest) is not none { return none }

@@ -21,11 +21,6 @@ pub fn too_large(forest: Forest, plans: [Oversized], limit: MemoryLimit) -> List
   plans.map(found => size_line(forest, found, limit)) + [advice]
 }
 
-// The same, for a plan that the search came to.
-pub fn search_stopped(forest: Forest, stop: Oversized, limit: MemoryLimit) -> List<Text> {
-  [size_line(forest, stop, limit), advice]
-}
-
 fn size_line(forest: Forest, found: Oversized, limit: MemoryLimit) -> Text {
   why = match found.reason {
     :uncountable => "its estimates are too large or too finely divided to count exactly"

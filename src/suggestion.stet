@@ -5,7 +5,7 @@ import ./forest { Forest }
 import ./fraction { Fraction }
 import ./guess { Guesser }
 import ./memory_limit { MemoryLimit }
-import ./oversize { Oversized }
+import ./oversize
 import ./plan { Plan, Take }
 import ./rehearsal { Candidate }
 import ./samples
@@ -73,7 +73,7 @@ pub fn find(
     oversize.is_small_enough(counted, counted_in, false, limit)
   }
 
-  claim succeeds == not check_size failed _
+  claim succeeds == not oversize.check failed _
 
   var shortlist = Shortlist(forest, least), guesser = Guesser(forest, tolerance, confidence)
 
@@ -112,19 +112,11 @@ pub fn find(
 fn count(forest: Forest, proposal: Plan, tolerance: Fraction, limit: MemoryLimit) -> Candidate {
   claim if succeeds { result.describes(proposal, forest, tolerance) }
 
-  check_size(forest, proposal, false, limit)
+  // A plan that's too large stops the search, since it could have been the one to suggest.
+  oversize.check(forest, [proposal], lists_all: false, limit: limit)
   found = rehearsal.rehearse(forest, proposal, tolerance) catch _ {
     panic("an efficient plan isn't refused")
   }
 
   found.candidate
-}
-
-// The search stops at a plan that's too large, since that could have been the one to suggest.
-pub fn check_size(forest: Forest, proposal: Plan, lists_all: Bool, limit: MemoryLimit) {
-  claim succeeds == oversize.is_small_enough(proposal, forest, lists_all, limit)
-
-  if oversize.reason(forest, proposal, lists_all, limit) is some(reason) {
-    fail Oversized { proposal, reason }
-  }
 }

@@ -2,6 +2,7 @@ import random
 import ./every_plan { Fewest }
 import ./expected { Confidence, Tolerance }
 import ./fraction { natural }
+import ./oversize { Oversized, TooLarge }
 import ./trials { Stand, Stands }
 
 fn share(tenths_of_a_percent: Int) -> Fraction {
@@ -42,6 +43,7 @@ test "that holds on drawn forests, with goals that their plans often miss" {
 
 test "a plan that can't be counted stops the search" {
   tract = Forest.parse("plot,type,volume,cost\na,oak,9223372036854775807,1\nb,oak,1,1")
+  stop = Oversized { proposal: Plan { name: "suggested", takes: [1] }, reason: :uncountable }
   expect find(
     tract,
     share(100),
@@ -49,5 +51,5 @@ test "a plan that can't be counted stops the search" {
     AtLeast.of(1),
     MemoryLimit.usual(),
     (_, _) => {},
-  ) fails Oversized { proposal: Plan { name: "suggested", takes: [1] }, reason: :uncountable }
+  ) fails TooLarge { plans: [stop] }
 }
