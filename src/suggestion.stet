@@ -75,38 +75,101 @@ pub fn find(
 
   claim succeeds == not oversize.check failed _
 
+  search = Search { forest, tolerance, confidence, limit }
   var shortlist = Shortlist(forest, least), guesser = Guesser(forest, tolerance, confidence)
+  bracket = search.climb(edit shortlist, edit guesser, on_tried)
+  place = search.narrow(bracket, shortlist.plans, edit guesser, on_tried)
+  Plan { name, takes: shortlist.plans[place].takes }
+}
 
-  // The plan at `low` isn't accurate often enough, and the one at `high` is. Each starts just
-  // outside the list.
-  var low = -1, high = shortlist.plans.size
+// What stays the same throughout a search.
+data Search { forest: read Forest, tolerance: Fraction, confidence: Fraction, limit: MemoryLimit }
+
+// Two places in a list of plans. The plan at `hit` is accurate often enough, and the earlier one at
+// `miss` isn't. If no plan has missed, `miss` is -1.
+data Bracket { miss: Int, hit: Int }
+
+spec fn Search.is_hit(self, found: Efficient) -> Bool {
+  samples.is_accurate(@forest.types, found.takes, @tolerance, @confidence)
+}
+
+spec fn Search.is_miss(self, plans: [Efficient], place: Int) -> Bool {
+  place == -1 or (0 <= place < plans.size and not @is_hit(plans[place]))
+}
+
+spec fn Search.is_bracket(self, plans: [Efficient], miss: Int, hit: Int) -> Bool {
+  -1 <= miss < hit < plans.size and @is_miss(plans, miss) and @is_hit(plans[hit])
+}
+
+// The first stage tries dearer and dearer plans, until one is accurate often enough.
+fn Search.climb(
+  self,
+  edit shortlist: Shortlist,
+  edit guesser: Guesser,
+  on_tried: fn(Plan, Candidate),
+) -> Bracket {
+  claim identical(shortlist.source, old shortlist.source)
+  claim if succeeds { @is_bracket(shortlist.plans, result.miss, result.hit) }
+
+  var miss = -1
   loop {
-    invariant -1 <= low < high <= shortlist.plans.size
-    invariant low == -1
-      or not samples.is_accurate(forest.types, shortlist.plans[low].takes, tolerance, confidence)
-    invariant high == shortlist.plans.size
-      or samples.is_accurate(forest.types, shortlist.plans[high].takes, tolerance, confidence)
+    invariant @is_miss(shortlist.plans, miss)
 
-    // The list is kept long enough for each guess to be what it would be with every plan listed.
-    is_open = high == shortlist.plans.size and not shortlist.is_complete()
-    if is_open and guesser.needs_more(shortlist.plans, low) {
+    // The list is made long enough for the guess to be what it would be with every plan listed.
+    while not shortlist.is_complete() and guesser.needs_more(shortlist.plans, miss) {
+      invariant @is_miss(shortlist.plans, miss)
+
       shortlist.lengthen()
-      high = shortlist.plans.size
-      continue
     }
 
-    if high - low == 1 { break }
+    if miss == shortlist.plans.size - 1 { panic("the dearest plan has no error") }
 
-    place = guesser.between(shortlist.plans, low, high)
-    proposal = Plan { name, takes: shortlist.plans[place].takes }
-    tried = count(forest, proposal, tolerance, limit)
-    on_tried(proposal, tried)
-    guesser.learn(shortlist.plans[place], tried.hit_rate)
-    if tried.is_accurate(confidence) { high = place } else { low = place }
+    place = guesser.between(shortlist.plans, miss, shortlist.plans.size)
+    if @try_plan(shortlist.plans[place], edit guesser, on_tried) {
+      return Bracket { miss, hit: place }
+    }
+
+    miss = place
+  }
+}
+
+// The second stage tries plans inside the bracket, until its hit comes just after its miss. Returns
+// the place of that hit.
+fn Search.narrow(
+  self,
+  bracket: Bracket,
+  plans: [Efficient],
+  edit guesser: Guesser,
+  on_tried: fn(Plan, Candidate),
+) -> Int {
+  proved require @is_bracket(plans, bracket.miss, bracket.hit)
+  claim if succeeds { @is_bracket(plans, result - 1, result) }
+
+  var Bracket { miss, hit } = bracket
+  while hit - miss > 1 {
+    invariant @is_bracket(plans, miss, hit)
+
+    place = guesser.between(plans, miss, hit)
+    if @try_plan(plans[place], edit guesser, on_tried) { hit = place } else { miss = place }
   }
 
-  found = shortlist.plans.get(high) else panic("the dearest plan has no error")
-  Plan { name, takes: found.takes }
+  hit
+}
+
+// Counts the plan's samples, and returns whether it's accurate often enough.
+fn Search.try_plan(
+  self,
+  next: Efficient,
+  edit guesser: Guesser,
+  on_tried: fn(Plan, Candidate),
+) -> Bool {
+  claim if succeeds { result == @is_hit(next) }
+
+  proposal = Plan { name, takes: next.takes }
+  tried = count(@forest, proposal, @tolerance, @limit)
+  on_tried(proposal, tried)
+  guesser.learn(next, tried.hit_rate)
+  tried.is_accurate(@confidence)
 }
 
 fn count(forest: Forest, proposal: Plan, tolerance: Fraction, limit: MemoryLimit) -> Candidate {
