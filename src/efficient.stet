@@ -111,7 +111,7 @@ pub fn Shortlist.new(forest: Forest, least: AtLeast) -> Shortlist {
   }
 }
 
-// Adds the plans in the next stretch of costs, which may be none.
+// Adds the plans in the next range of costs, which may be none.
 pub fn Shortlist.lengthen(edit self) {
   claim identical(@source, old @source)
   claim (old @plans).size <= @plans.size
@@ -135,8 +135,15 @@ pub fn Shortlist.lengthen(edit self) {
     @variance_scale.value(),
   )
 
-  // A long stretch has many plans to try for each that's kept, and a short one many menus to read.
-  @allowance = @allowance.add(@allowance.shr(3)).add(@plot_cost)
+  @allowance = @next_allowance()
+}
+
+// Each lengthening goes through every menu, so many small steps are slow. But a large step builds
+// many plans that turn out to be beaten, or that the search never needs. Growing by an eighth
+// avoids both, and adding a plot's cost gets the allowance started from 0.
+fn Shortlist.next_allowance(self) -> Nat {
+  eighth = Fraction { numerator: @allowance, denominator: natural(8) }.floor()
+  @allowance.add(eighth).add(@plot_cost)
 }
 
 // The dearest efficient plan is the one that has no error.

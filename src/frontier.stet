@@ -1,7 +1,11 @@
 // Finds the plans that no other beats on both cost and variance, where each of those is a sum over
 // the types. It adds one type at a time, and drops what's beaten so far, since the same choices for
-// the later types would leave it beaten. It goes a stretch of costs at a time, from the cheapest,
+// the later types would leave it beaten. It goes a range of costs at a time, from the cheapest,
 // since a large forest has very many such plans, and a search seldom needs more than the first few.
+//
+// Throughout, `points` are plans for the first few types, and `known` are those that have been
+// found so far for one type more. A point is only of use if it could lead to a plan that improves
+// on them.
 part proofs/frontiers
 
 import big { Nat }
@@ -71,18 +75,18 @@ pub spec fn improves_on(variance: Int, points: [Frozen<Point>]) -> Bool {
   points.size == 0 or variance < points[points.size - 1].variance.value()
 }
 
-// The points are the frontier as far as they go, except for any that don't improve on `later`.
-pub spec fn is_stretch(
+// The points are the frontier as far as they go, except for any that don't improve on `known`.
+pub spec fn is_frontier_so_far(
   points: [Frozen<Point>],
   menus: [Menu],
   count: Int,
-  later: [Frozen<Point>],
+  known: [Frozen<Point>],
 ) -> Bool {
   is_ordered(points)
     and (every point in points { point.is_true(menus, count) })
     and every takes: List<Take> {
       if is_offered(takes, menus, count) {
-        has_place(points, later, cost_of(takes, menus, count), variance_of(takes, menus, count))
+        has_place(points, known, cost_of(takes, menus, count), variance_of(takes, menus, count))
       }
     }
 }
@@ -90,14 +94,14 @@ pub spec fn is_stretch(
 // A plan is still to come after the points, or is covered by one, or is of no more use.
 pub spec fn has_place(
   points: [Frozen<Point>],
-  later: [Frozen<Point>],
+  known: [Frozen<Point>],
   cost: Int,
   variance: Int,
 ) -> Bool {
   if improves_on(variance, points) {
     every point in points { point.cost.value() < cost }
   } else {
-    covers(points, cost, variance) or not improves_on(variance, later)
+    covers(points, cost, variance) or not improves_on(variance, known)
   }
 }
 
@@ -107,7 +111,7 @@ pub spec fn is_prefix(points: [Frozen<Point>], longer: [Frozen<Point>]) -> Bool 
 
 // Item i of `by_count` has the points for the first i types that are still of use.
 pub type Frontiers { pub readonly menus: List<Menu>, by_count: List<Frontier> }
-  claim are_stretches(@by_count, @menus)
+  claim are_frontiers_so_far(@by_count, @menus)
 
 pub fn Frontiers.new(take menus: List<Menu>) -> Frontiers {
   claim identical(result.menus, old menus)
@@ -119,7 +123,7 @@ pub fn Frontiers.new(take menus: List<Menu>) -> Frontiers {
 
 // What's been found of the frontier for all the types.
 pub fn Frontiers.points(self) -> [Frozen<Point>] {
-  claim is_stretch(result, @menus, @menus.size, [])
+  claim is_frontier_so_far(result, @menus, @menus.size, [])
 
   @by_count[@menus.size]
 }
@@ -132,7 +136,8 @@ pub fn Frontiers.extend(edit self, allowance: Nat) {
   var limit = allowance
   for at, menu in @menus {
     // Every plan for the types so far that's within the limit has been found, or is beaten.
-    invariant are_stretches(@by_count, @menus) and reaches(@by_count[at], @menus, at, limit.value())
+    invariant are_frontiers_so_far(@by_count, @menus)
+      and reaches(@by_count[at], @menus, at, limit.value())
 
     spec before = @by_count
     spec earlier_limit = limit.value()
@@ -147,7 +152,7 @@ pub fn Frontiers.extend(edit self, allowance: Nat) {
 }
 
 // The frontier of the ways to follow one of the points with one more type, among those that cost no
-// more than `limit` and improve on what's `known`.
+// more than `limit` and improve on `known`.
 fn next_points(points: Frontier, menu: Menu, limit: Nat, known: Frontier) -> Frontier {
   proved require is_ordered(points)
   claim is_extension(result, points, menu, limit.value(), known, menu.costs.size + 1)
@@ -187,14 +192,14 @@ fn useful_range(
   (points.partition_point(point => point.variance.compare(too_much) >= 0), end)
 }
 
-// How many of the points could never improve on `later`, even if one more type added no variance.
-// The last isn't counted, since it says where the next stretch starts.
-fn spent_count(points: Frontier, later: Frontier) -> Size {
+// How many of the points could never improve on `known`, even if one more type added no variance.
+// The last isn't counted, since it says where the next range of costs starts.
+fn spent_count(points: Frontier, known: Frontier) -> Size {
   proved require is_ordered(points)
   claim result == 0 or result < points.size
-  claim every i in 0..result { not improves_on(points[i].variance.value(), later) }
+  claim every i in 0..result { not improves_on(points[i].variance.value(), known) }
 
-  best = later.last() else return 0
+  best = known.last() else return 0
   spent = points.partition_point(point => point.variance.compare(best.variance) >= 0)
   min(spent, max(points.size - 1, 0))
 }

@@ -37,7 +37,10 @@ pub fn Guesser.between(self, plans: [Efficient], low: Int, high: Int) -> Int {
 
 // Whether the guess between `low` and the end of the plans could change if dearer ones were added.
 pub fn Guesser.needs_more(self, plans: [Efficient], low: Int) -> Bool {
-  stride = @stride(plans.size + 1)
+  // With more plans there could be room for a longer stride, so it mustn't be cut to fit these. Any
+  // stride that's longer than the whole list gives the same answer, so it can stop growing there.
+  longer_than_list = plans.size + 1
+  stride = @stride(longer_than_list)
   max(@best(plans), low + stride) + stride > plans.size
 }
 
@@ -49,7 +52,8 @@ fn Guesser.best(self, plans: [Efficient]) -> Int {
   if @confidence < 1.0 { min(by_curve, first_certain) } else { first_certain }
 }
 
-// If the curve fits badly, the strides grow until each try halves what's left.
+// The least distance that a guess keeps from each end of its range. If the curve fits badly, it
+// doubles with each try, up to `longest`, so that in the end each try halves what's left.
 fn Guesser.stride(self, longest: Int) -> Int {
   require longest >= 1
   claim 1 <= result <= longest

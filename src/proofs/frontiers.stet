@@ -69,13 +69,13 @@ spec fn is_extension(
     }
 }
 
-spec fn are_stretches(by_count: [Frontier], menus: [Menu]) -> Bool {
+spec fn are_frontiers_so_far(by_count: [Frontier], menus: [Menu]) -> Bool {
   by_count.size == menus.size + 1
     and by_count[0].size == 1
     and (every count in 0..menus.size {
-      is_stretch(by_count[count], menus, count, by_count[count + 1])
+      is_frontier_so_far(by_count[count], menus, count, by_count[count + 1])
     })
-    and is_stretch(by_count[menus.size], menus, menus.size, [])
+    and is_frontier_so_far(by_count[menus.size], menus, menus.size, [])
 }
 
 proof fn later_takes_add_nothing(takes: [Int], start: [Int], menus: [Menu], count: Int) {
@@ -106,7 +106,7 @@ proof fn extension_is_whole(
   earlier_limit: Int,
   limit: Int,
 ) {
-  require 0 <= at < menus.size, is_stretch(points, menus, at, known)
+  require 0 <= at < menus.size, is_frontier_so_far(points, menus, at, known)
   require reaches(points, menus, at, earlier_limit)
   require limit == earlier_limit + item(menus[at].costs, menus[at].fewest)
   require is_extension(found, points, menus[at], limit, known, menus[at].costs.size + 1)
@@ -122,23 +122,25 @@ proof fn extension_is_whole(
   }
 }
 
-proof fn next_stretch(
+// Adding what's found to `known` keeps it a frontier. `next_known` is for one type more again.
+proof fn frontier_grows(
   longer: [Frozen<Point>],
   found: [Frozen<Point>],
   points: [Frozen<Point>],
   known: [Frozen<Point>],
-  later: [Frozen<Point>],
+  next_known: [Frozen<Point>],
   menus: [Menu],
   at: Int,
   earlier_limit: Int,
   limit: Int,
 ) {
-  require 0 <= at < menus.size, is_stretch(points, menus, at, known)
+  require 0 <= at < menus.size, is_frontier_so_far(points, menus, at, known)
   require reaches(points, menus, at, earlier_limit)
   require limit == earlier_limit + item(menus[at].costs, menus[at].fewest)
   require is_extension(found, points, menus[at], limit, known, menus[at].costs.size + 1)
-  require is_stretch(known, menus, at + 1, later), identical(longer, known + found)
-  claim is_stretch(longer, menus, at + 1, later) and reaches(longer, menus, at + 1, limit)
+  require is_frontier_so_far(known, menus, at + 1, next_known), identical(longer, known + found)
+  claim is_frontier_so_far(longer, menus, at + 1, next_known)
+    and reaches(longer, menus, at + 1, limit)
 
   prove every point in found { point.is_true(menus, at + 1) } by {
     later_takes_add_nothing(point.takes, point.takes[..at], menus, at)
@@ -157,7 +159,7 @@ proof fn one_more_type(
   earlier_limit: Int,
   limit: Int,
 ) {
-  require 0 <= at < menus.size, are_stretches(before, menus), after.size == before.size
+  require 0 <= at < menus.size, are_frontiers_so_far(before, menus), after.size == before.size
   require reaches(before[at], menus, at, earlier_limit)
   require limit == earlier_limit + item(menus[at].costs, menus[at].fewest)
   require is_extension(
@@ -175,15 +177,15 @@ proof fn one_more_type(
   }
 
   require every i in 0..after.size { i == at or i == at + 1 or identical(after[i], before[i]) }
-  claim are_stretches(after, menus) and reaches(after[at + 1], menus, at + 1, limit)
+  claim are_frontiers_so_far(after, menus) and reaches(after[at + 1], menus, at + 1, limit)
 
-  spec later: [Frozen<Point>] = if at + 1 < menus.size { before[at + 2][..] } else { [] }
-  next_stretch(
+  spec next_known: [Frozen<Point>] = if at + 1 < menus.size { before[at + 2][..] } else { [] }
+  frontier_grows(
     after[at + 1],
     found,
     before[at],
     before[at + 1],
-    later,
+    next_known,
     menus,
     at,
     earlier_limit,

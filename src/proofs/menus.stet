@@ -329,7 +329,7 @@ proof fn frontier_is_efficient(
     menus[i].fewest == min(least.plots.value(), types[i].plots.size)
   }
 
-  require frontier.is_stretch(points, menus, menus.size, [])
+  require frontier.is_frontier_so_far(points, menus, menus.size, [])
   require found.size == points.size, every i in 0..found.size { found[i].takes == points[i].takes }
   claim are_efficient(found, types, least)
 
