@@ -7,8 +7,7 @@ part of tally
 fn combine_by_packing(first: [Entry], second: [Entry], step: Int) -> Tally {
   require not first.is_empty(), not second.is_empty()
   proved require step >= 1, is_on_grid(first, step), is_on_grid(second, step)
-  claim is_rising(result) and has_no_zero(result)
-  claim tallies(result, sums(listed(first), listed(second)))
+  claim is_rising(result) and has_no_zero(result) and counts_pairs(result, first, second, 1)
 
   spec all = sums(listed(first), listed(second))
   width = digit_width(first, second)
@@ -28,10 +27,8 @@ fn combine_by_packing(first: [Entry], second: [Entry], step: Int) -> Tally {
     width,
     proof_only(Packed { totals: all }),
   )
-  prove every total in listed(combined) + all {
-    listed(combined).count_of(total) == all.count_of(total)
-  } by {
-    count_in_listed(combined, total)
+  prove every total: u64 { count_at(combined, total) == pairs_at(first, second, total) } by {
+    pairs_in_lists(first, second, total)
   }
 
   combined

@@ -1,5 +1,12 @@
 // Counts samples by their totals, without listing them.
-part combining, packing, proofs/tallies, proofs/pairs, proofs/digits, proofs/limits, proofs/members
+part combining
+part grid
+part packing
+part proofs/tallies
+part proofs/pairs
+part proofs/digits
+part proofs/limits
+part proofs/members
 
 import big { Nat }
 import ./fraction { Fraction, natural }

@@ -75,7 +75,7 @@ test "a grid and packing give the same tally as merging" (
   first_tally = sketched(first, 2 * step)
   second_tally = sketched(second, 3 * step)
   expected = combine_by_merging(first_tally, second_tally)
-  expect combine_by_digits(first_tally, second_tally, step, natural(1)) == expected
+  expect combine_by_grid(first_tally, second_tally, step, natural(1)) == expected
   expect combine_by_packing(first_tally, second_tally, step) == expected
   expect combine(first_tally, second_tally) == expected
 }
