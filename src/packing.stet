@@ -1,7 +1,7 @@
-// Combines two tallies by one multiplication. Each is packed into a long number, with a digit for
-// each step above its lowest total that holds that total's count. If the digits are too wide for
-// anything to be carried, then the product's digits are the combined counts. The library multiplies
-// long numbers in time that goes by their length, and not by the pairs of their digits.
+// Combines two tallies by one multiplication. Each is packed into a long number, with a slot for
+// each step above its lowest total that holds that total's count. If the slots are too wide for
+// anything to be carried, then the product's slots hold the combined counts. The library multiplies
+// long numbers in time that goes by their length, and not by the pairs of their slots.
 part of tally
 
 fn combine_by_packing(first: [Entry], second: [Entry], step: Int) -> Tally {
@@ -10,7 +10,7 @@ fn combine_by_packing(first: [Entry], second: [Entry], step: Int) -> Tally {
   claim is_rising(result) and has_no_zero(result) and counts_pairs(result, first, second, 1)
 
   spec all = sums(listed(first), listed(second))
-  width = digit_width(first, second)
+  width = slot_width(first, second)
   product = packed(first, step, width).mul(packed(second, step, width))
   proof packed_sums(
     listed(first),
@@ -34,8 +34,9 @@ fn combine_by_packing(first: [Entry], second: [Entry], step: Int) -> Tally {
   combined
 }
 
-// In limbs of 64 bits. No combined count is more than the number of all the pairs of samples.
-fn digit_width(first: [Entry], second: [Entry]) -> Size {
+// How many limbs of 64 bits each slot takes. No combined count is more than the number of all the
+// pairs of samples.
+fn slot_width(first: [Entry], second: [Entry]) -> Size {
   claim result >= 1 and sums(listed(first), listed(second)).size < base_of(result)
 
   pairs = sample_count(first).mul(sample_count(second))
@@ -61,7 +62,7 @@ fn packed(tally: [Entry], step: Int, width: Size) -> Nat {
     limbs.grow_by(Size(slot * width - limbs.size), 0)
     spec padded = limbs
     limbs.extend(entry.count.limbs)
-    proof put_digit(before, padded, entry.count.limbs, slot, width)
+    proof put_slot(before, padded, entry.count.limbs, slot, width)
     proof pack_entry(listed(tally[..at]), entry, lowest, step, base_of(width))
   }
 
@@ -94,7 +95,7 @@ fn unpacked(
 
     end = min(start + width, limbs.size)
     count = Nat.from_limbs(limbs[start..end])
-    proof take_digit(limbs[start..end], limbs[end..], totals, lowest, slot, step, width)
+    proof take_slot(limbs[start..end], limbs[end..], totals, lowest, slot, step, width)
     if not count.is_zero() { tally.push(Entry { total: lowest + slot * step, count }) }
 
     slot += 1

@@ -4,7 +4,7 @@ part grid
 part packing
 part proofs/tallies
 part proofs/pairs
-part proofs/digits
+part proofs/packed
 part proofs/limits
 part proofs/members
 

@@ -53,7 +53,7 @@ test "a huge limit is above every total" {
   expect count_pairs_below(largest, largest, [Nat.from_u64(1).shl(64)]) == [Nat.from_u64(1)]
 }
 
-// Entries that are close enough together for a grid, with counts of up to four digits.
+// Entries that are close enough together for a grid, with counts of up to four of its digits.
 data Sketch { gap: Gap, count: u64, shift: Shift }
 type Gap = Int where 1 <= it <= 3
 type Shift = Int where 0 <= it <= 120

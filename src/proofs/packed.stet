@@ -1,17 +1,17 @@
-// Why the digits of the product of two packed tallies are the counts of their pairs.
+// Why the slots of the product of two packed tallies hold the counts of their pairs.
 part of tally
 
 // The totals that a long number stands for.
 spec data Packed { totals: List<Int> }
 
-// What a digit of this many limbs counts up to.
+// What a slot of this many limbs counts up to.
 spec fn base_of(width: Int) -> Int { big.place_value(2 * width) }
 
 spec fn are_in_slots(totals: [Int], lowest: Int, step: Int) -> Bool {
   every total in totals { total >= lowest and divides(step, total - lowest) }
 }
 
-// Each total that's `from` or more adds 1 to the digit for its number of steps above that.
+// Each total that's `from` or more adds 1 to the slot for its number of steps above that.
 spec fn packed_from(totals: [Int], from: Int, step: Int, base: Int) -> Int {
   totals.sum(total => place_of(total - from, step, base))
 }
@@ -26,26 +26,26 @@ spec fn counts_below(tally: [Entry], totals: [Int], end: Int) -> Bool {
   }
 }
 
-proof fn place_of_digit(slot: Int, width: Int) {
+proof fn place_of_slot(slot: Int, width: Int) {
   require slot >= 0, width >= 0
   decreases slot
   claim base_of(slot * width) == big.power(base_of(width), slot)
 
   if slot > 0 {
-    place_of_digit(slot - 1, width)
+    place_of_slot(slot - 1, width)
     big.place_value_of_sum(2 * width, 2 * ((slot - 1) * width))
   }
 }
 
-proof fn put_digit(before: [u64], padded: [u64], digit: [u64], slot: Int, width: Int) {
+proof fn put_slot(before: [u64], padded: [u64], count: [u64], slot: Int, width: Int) {
   require slot >= 0, width >= 0, before.size <= padded.size, padded.size == slot * width
   require padded[..before.size] == before, every i in before.size..padded.size { padded[i] == 0 }
-  claim big.limbs_value(padded + digit)
-    == big.limbs_value(before) + big.limbs_value(digit) * big.power(base_of(width), slot)
+  claim big.limbs_value(padded + count)
+    == big.limbs_value(before) + big.limbs_value(count) * big.power(base_of(width), slot)
 
   big.value_of_zeros(padded[before.size..])
   big.value_of_concat(before, padded[before.size..])
-  place_of_digit(slot, width)
+  place_of_slot(slot, width)
 }
 
 proof fn pack_entry(totals: [Int], entry: Entry, lowest: Int, step: Int, base: Int) {
@@ -122,7 +122,7 @@ proof fn place_above(distance: Int, slot: Int, step: Int, base: Int) {
   claim place_of(above, step, base) == Int(above == 0) + base * place_of(above - step, step, base)
 }
 
-proof fn lowest_digit(totals: [Int], lowest: Int, slot: Int, step: Int, base: Int) {
+proof fn lowest_slot(totals: [Int], lowest: Int, slot: Int, step: Int, base: Int) {
   spec from = lowest + slot * step
 
   require step >= 1, slot >= 0, are_in_slots(totals, lowest, step)
@@ -133,14 +133,14 @@ proof fn lowest_digit(totals: [Int], lowest: Int, slot: Int, step: Int, base: In
     == totals.count_of(from) + base * packed_from(totals, from + step, step, base)
 
   if totals.last() is some(last) {
-    lowest_digit(totals[..totals.size - 1], lowest, slot, step, base)
+    lowest_slot(totals[..totals.size - 1], lowest, slot, step, base)
     place_above(last - lowest, slot, step, base)
   }
 }
 
 // Nothing is carried, since no total occurs more often than there are totals.
-proof fn take_digit(
-  digit: [u64],
+proof fn take_slot(
+  count: [u64],
   rest: [u64],
   totals: [Int],
   lowest: Int,
@@ -152,19 +152,19 @@ proof fn take_digit(
   spec base = base_of(width)
 
   require step >= 1, slot >= 0, are_in_slots(totals, lowest, step), totals.size < base
-  require digit.size == width or (digit.size < width and rest.size == 0)
-  require big.limbs_value(digit + rest) == packed_from(totals, from, step, base)
+  require count.size == width or (count.size < width and rest.size == 0)
+  require big.limbs_value(count + rest) == packed_from(totals, from, step, base)
 
   claim every total in totals { not (from < total < from + step) }
-  claim big.limbs_value(digit) == totals.count_of(from)
+  claim big.limbs_value(count) == totals.count_of(from)
   claim big.limbs_value(rest) == packed_from(totals, from + step, step, base)
 
-  spec whole = big.limbs_value(digit + rest)
-  lowest_digit(totals, lowest, slot, step, base)
-  big.value_of_concat(digit, rest)
-  big.value_upper_bound(digit)
-  big.place_value_of_sum(2 * digit.size, 2 * (width - digit.size))
-  big.division_is_unique(whole, base, big.limbs_value(rest), big.limbs_value(digit))
+  spec whole = big.limbs_value(count + rest)
+  lowest_slot(totals, lowest, slot, step, base)
+  big.value_of_concat(count, rest)
+  big.value_upper_bound(count)
+  big.place_value_of_sum(2 * count.size, 2 * (width - count.size))
+  big.division_is_unique(whole, base, big.limbs_value(rest), big.limbs_value(count))
   big.division_is_unique(
     whole,
     base,
