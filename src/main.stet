@@ -110,9 +110,7 @@ fn read_inputs(options: Options) -> Inputs {
     options.plans is some(file) and read(file) returned text and Forest.parse(_) returned given
   }
 
-  claim before plan.parse_all(_, _, unwanted) {
-    if options.suggest { unwanted is some(name) and name == "suggested" } else { unwanted is none }
-  }
+  claim before plan.parse_all(_, _, adds_suggestion) { adds_suggestion == options.suggest }
 
   claim if succeeds {
     any Forest.parse(_) returned forest_read { forest_read == result.tract }
@@ -131,8 +129,10 @@ fn read_inputs(options: Options) -> Inputs {
   tract = Forest.parse(plots_text) catch e { fail mistake_in(options.plots, e) }
   file = options.plans else return Inputs { tract, proposals: [] }
 
-  reserved: Str? = if options.suggest { suggestion.name } else { none }
-  proposals = plan.parse_all(plans_text, tract, reserved) catch e { fail mistake_in(file, e) }
+  proposals = plan.parse_all(plans_text, tract, options.suggest) catch e {
+    fail mistake_in(file, e)
+  }
+
   Inputs { tract, proposals }
 }
 

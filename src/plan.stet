@@ -9,6 +9,9 @@ pub type Take = Int where it >= 0
 // `takes` says how many plots to take from each of the forest's types, in the forest's order.
 pub data Plan { name: Text, takes: List<Take> }
 
+// The name of the plan that --suggest adds.
+pub const suggested_name = "suggested"
+
 pub type Refusal =
   | skips(type_name: Text)
   | too_few_plots(type_name: Text, wanted: Int, available: Int)
@@ -65,8 +68,8 @@ spec fn is_percentage(wanted: Int, number: Fraction, available: Int) -> Bool {
 }
 
 // Reads CSV whose first column names the plans, and whose others are named after forest types.
-// Blank columns are passed over. No plan may have the `reserved` name.
-pub fn parse_all(text: Str, forest: Forest, reserved: Str? = none) -> List<Plan> {
+// Blank columns are passed over. If a suggestion is to be added, no plan may have its name.
+pub fn parse_all(text: Str, forest: Forest, adds_suggestion: Bool = false) -> List<Plan> {
   // Each row gives one plan, in the same order.
   claim if succeeds and Sheet.parse(text) returns file and file.headings() returns names {
     result.size == file.rows.size
@@ -79,8 +82,8 @@ pub fn parse_all(text: Str, forest: Forest, reserved: Str? = none) -> List<Plan>
   // The plan that's chosen can't be taken for another of the same name.
   claim if succeeds { result.all_distinct(proposal => proposal.name) }
 
-  claim if succeeds and reserved is some(unwanted) {
-    every proposal in result { not sheet.is_same_name(proposal.name, unwanted) }
+  claim if succeeds and adds_suggestion {
+    every proposal in result { not sheet.is_same_name(proposal.name, "suggested") }
   }
 
   plans = Sheet.parse(text)
@@ -92,7 +95,7 @@ pub fn parse_all(text: Str, forest: Forest, reserved: Str? = none) -> List<Plan>
   }
 
   plan_names = plans.names(names_at, "plan")
-  if reserved is some(name) { check_unused(name, plan_names, plans.rows) }
+  if adds_suggestion { check_none_is_suggested(plan_names, plans.rows) }
 
   columns = type_columns(plans.header, headings, names_at + 1, forest)
   var found = List<Plan>()
@@ -109,10 +112,10 @@ pub fn parse_all(text: Str, forest: Forest, reserved: Str? = none) -> List<Plan>
   found
 }
 
-fn check_unused(reserved: Str, names: [Name], rows: [Row]) {
-  claim succeeds == every name in names { not sheet.is_same_name(name.typed, reserved) }
+fn check_none_is_suggested(names: [Name], rows: [Row]) {
+  claim succeeds == every name in names { not sheet.is_same_name(name.typed, suggested_name) }
 
-  unwanted = Name.of(reserved)
+  unwanted = Name.of(suggested_name)
   if names.find_where(name => name.key == unwanted.key) is some(at) {
     fail rows[at].mistake("a plan can't be called \"{names[at].typed}\" with --suggest")
   }

@@ -10,8 +10,6 @@ import ./plan { Plan, Take }
 import ./rehearsal { Candidate }
 import ./samples
 
-pub const name = "suggested"
-
 // What the team relies on, in terms of the plans' own samples.
 pub spec fn is_sound(
   takes: [Int],
@@ -79,7 +77,7 @@ pub fn find(
   var shortlist = Shortlist(forest, least), guesser = Guesser(forest, tolerance, confidence)
   bracket = search.climb(edit shortlist, edit guesser, on_tried)
   place = search.narrow(bracket, shortlist.plans, edit guesser, on_tried)
-  Plan { name, takes: shortlist.plans[place].takes }
+  Plan { name: plan.suggested_name, takes: shortlist.plans[place].takes }
 }
 
 // What stays the same throughout a search.
@@ -165,7 +163,7 @@ fn Search.try_plan(
 ) -> Bool {
   claim if succeeds { result == @is_hit(next) }
 
-  proposal = Plan { name, takes: next.takes }
+  proposal = Plan { name: plan.suggested_name, takes: next.takes }
   tried = count(@forest, proposal, @tolerance, @limit)
   on_tried(proposal, tried)
   guesser.learn(next, tried.hit_rate)
