@@ -56,26 +56,32 @@ fn filled_rows(text: Str) -> List<Row> {
   lines = text.lines()
   var rows = List<Row>()
   for at, line in lines {
-    row = Row.read(line, at + 1, has_break: at + 1 < lines.size or text.ends_with("\n"))
+    row = Row.read(line, at + 1) catch csv.ParseError(e) {
+      // An open quote can only run past a line break. At the very end of the file there's none, so
+      // the library's own message, that the quote isn't closed, is the true one.
+      has_break = at + 1 < lines.size or text.ends_with("\n")
+      if e.kind == :unclosed_quote and has_break { fail runs_past(at + 1) }
+      fail Mistake { line: at + 1, message: e.kind.message().text() }
+    }
+
     if row.cells.any(cell => not cell.is_empty()) { rows.push(row) }
   }
 
   rows
 }
 
-const runs_past = "a quoted cell runs past the end of this line"
+fn runs_past(line: Int) -> Mistake {
+  Mistake { line, message: "a quoted cell runs past the end of this line" }
+}
 
 // Each line is read alone. CSV would make one cell of all that's between two ditto marks.
-fn Row.read(typed: Str, line: Int, has_break: Bool) -> Row {
+fn Row.read(typed: Str, line: Int) -> Row {
   // Unlike `csv.reader`, this keeps a byte order mark, which only belongs on the first line.
   var reader = csv.reader_with_blank_lines(typed, ',')
-  _ = reader.next() catch e {
-    if e.kind == :unclosed_quote and has_break { fail Mistake { line, message: runs_past } }
-    fail Mistake { line, message: e.kind.message().text() }
-  }
+  _ = reader.next()
 
   // A lone CR is a line break too, though it only gets this far in quotes.
-  if typed.has('\r') { fail Mistake { line, message: runs_past } }
+  if typed.has('\r') { fail runs_past(line) }
 
   Row { line, cells: reader.row.map(cell => copy unicode.trim(cell)) }
 }
