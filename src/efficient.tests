@@ -2,7 +2,8 @@ import random
 import ./every_plan { Fewest }
 import ./trials { Stand, Stands }
 
-fn plans(forest: Forest, least: AtLeast) -> List<Efficient> {
+// A shortlist that has been lengthened to its end.
+pub fn all_plans(forest: Forest, least: AtLeast) -> List<Efficient> {
   var shortlist = Shortlist(forest, least)
   while not shortlist.is_complete() { shortlist.lengthen() }
 
@@ -10,7 +11,7 @@ fn plans(forest: Forest, least: AtLeast) -> List<Efficient> {
 }
 
 fn check_plans(stands: [Stand], least: Int) {
-  expect plans(trials.forest_of(stands), AtLeast.of(least)).map(found => "{found.takes}")
+  expect all_plans(trials.forest_of(stands), AtLeast.of(least)).map(found => "{found.takes}")
     == every_plan.efficient(stands, least).map(listed => "{listed.takes}")
 }
 
@@ -24,7 +25,7 @@ test "they match on drawn forests that have many ties" {
 }
 
 fn takes_in(rows: Str) -> List<List<Take>> {
-  plans(Forest.parse("plot,type,volume,cost\n{rows}"), AtLeast.of(1)).map(found => found.takes)
+  all_plans(Forest.parse("plot,type,volume,cost\n{rows}"), AtLeast.of(1)).map(found => found.takes)
 }
 
 test "of equal plans, the one that takes fewest from the first type is kept" {

@@ -1,5 +1,5 @@
-// The efficient plans of a small forest, found in the ticket's words: by listing every sample of
-// every plan, and comparing each plan with all the others.
+// The efficient plans of a small forest, found straight from their definition: by listing every
+// sample of every plan, and comparing each plan with all the others.
 import random
 import ./trials { Stand }
 

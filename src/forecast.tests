@@ -1,15 +1,6 @@
 import ./fraction { natural }
 import ./tally
-import ./trials { Stands }
-
-fn forest_with(volumes: [List<Int>]) -> Forest {
-  var text = "plot,type,volume,cost\n"
-  for i, group in volumes {
-    for j, volume in group { text.add("p{i}-{j},t{i},{volume},0\n") }
-  }
-
-  Forest.parse(text)
-}
+import ./trials { Stands, forest_with }
 
 fn forecast(forest: Forest, takes: [Take], lists_all: Bool = false) -> Int {
   scale = spread.exact_scale(forest.types, takes) else panic("the plan can be counted")

@@ -1,6 +1,8 @@
-fn over(numerator: Int, denominator: Int) -> Fraction {
+pub fn over(numerator: Int, denominator: Int) -> Fraction {
   Fraction { numerator: natural(numerator), denominator: natural(denominator) }
 }
+
+pub fn percent(number: Int) -> Fraction { over(number, 100) }
 
 test "decimals are read exactly" {
   expect Fraction.parse("12") == over(12, 1)

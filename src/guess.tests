@@ -1,21 +1,12 @@
 import ./at_least { AtLeast }
-import ./efficient { Shortlist }
-import ./fraction { natural }
+import ./efficient
+import ./fraction { percent }
 
 const coarse_plots: [u8] = embed "../test/tract-coarse.csv"
 
-fn percent(number: Int) -> Fraction {
-  Fraction { numerator: natural(number), denominator: natural(100) }
-}
-
 fn coarse_tract() -> Forest { Forest.parse(coarse_plots.utf8_lossy()) }
 
-fn coarse_plans() -> List<Efficient> {
-  var shortlist = Shortlist(coarse_tract(), AtLeast.of(1))
-  while not shortlist.is_complete() { shortlist.lengthen() }
-
-  shortlist.plans
-}
+fn coarse_plans() -> List<Efficient> { efficient.all_plans(coarse_tract(), AtLeast.of(1)) }
 
 // The places that are tried, if the plans from `first_accurate` on have one share, and those before
 // it have another.

@@ -800,11 +800,7 @@ test "a damaged file is read or refused, without a panic" (
   tract = Forest.parse(plots.utf8_lossy()) catch _ { return }
   proposals = plan.parse_all(plans.utf8_lossy(), tract) catch _ { return }
   for proposal in proposals {
-    found = rehearsal.rehearse(
-      tract,
-      proposal,
-      fraction.Fraction.whole(fraction.natural(0)),
-    ) catch plan.Refusal(_) {
+    found = rehearsal.rehearse(tract, proposal, fraction.percent(0)) catch plan.Refusal(_) {
       continue
     }
 

@@ -1,9 +1,5 @@
-import ./fraction { natural }
+import ./fraction { over }
 import ./trials { Stands }
-
-fn over(numerator: Int, denominator: Int) -> Fraction {
-  Fraction { numerator: natural(numerator), denominator: natural(denominator) }
-}
 
 fn candidate(take name: Text, cost: Int, percent: Int) -> Candidate {
   Candidate { name, cost: over(cost, 1), hit_rate: over(percent, 100) }

@@ -1,22 +1,12 @@
+import ./fraction { over, percent }
 import ./listing
-import ./trials { Stands }
+import ./trials { Stands, forest_with }
 
 fn spread_of(stands: Stands) -> Spread {
   Spread.of(trials.forest_of(stands), trials.takes_of(stands))
 }
 
-fn in_parts(number: Int) -> Text {
-  Fraction { numerator: natural(number), denominator: natural(trials.parts) }.exact_text()
-}
-
-fn forest_with(volumes: [List<Int>]) -> Forest {
-  var text = "plot,type,volume,cost\n"
-  for i, group in volumes {
-    for j, volume in group { text.add("p{i}-{j},t{i},{volume},0\n") }
-  }
-
-  Forest.parse(text)
-}
+fn in_parts(number: Int) -> Text { over(number, trials.parts).exact_text() }
 
 fn shown(frequencies: [Frequency]) -> List<(Text, Text)> {
   frequencies.map(row => (row.estimate.exact_text(), "{row.count}"))
@@ -50,11 +40,8 @@ test "the mean estimate is the true volume" (stands: Stands) {
 test "the variance matches a list of every sample" (stands: Stands) {
   truth = trials.true_volume(stands) * trials.parts
   estimates = trials.estimates(stands)
-  expected = Fraction {
-    numerator: natural(estimates.sum(estimate => (estimate - truth).pow(2))),
-    denominator: natural(estimates.size * trials.parts.pow(2)),
-  }
-
+  squares = estimates.sum(estimate => (estimate - truth).pow(2))
+  expected = over(squares, estimates.size * trials.parts.pow(2))
   expect spread_of(stands).variance().exact_text() == expected.exact_text()
 }
 
@@ -99,14 +86,9 @@ test "near the limit, a plan is counted exactly or is too large, as NOTES.md say
   }
 
   spread = Spread.of(forest, takes)
-  expect spread.highest()
-    == Fraction { numerator: natural(Int(highest)), denominator: natural(parts) }
+  expect spread.highest() == over(Int(highest), parts)
   expect spread.mean().exact_text() == "{types.sum(group => group.volume())}"
   expect spread.bands().size <= 20
-}
-
-fn percent(number: Int) -> Fraction {
-  Fraction { numerator: natural(number), denominator: natural(100) }
 }
 
 fn score(too_low: Int, within: Int, too_high: Int) -> Score {

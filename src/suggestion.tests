@@ -1,20 +1,17 @@
 import random
 import ./every_plan { Fewest }
 import ./expected { Confidence, Tolerance }
-import ./fraction { natural }
+import ./fraction { over }
 import ./oversize { Oversized, TooLarge }
 import ./trials { Stand, Stands }
 
-fn share(tenths_of_a_percent: Int) -> Fraction {
-  Fraction { numerator: natural(tenths_of_a_percent), denominator: natural(1000) }
-}
-
+// The goal's shares are in tenths of a percent.
 fn check_search(stands: [Stand], least: Int, tolerance: Int, confidence: Int) {
   var tried = List<Plan>()
   found = find(
     trials.forest_of(stands),
-    share(tolerance),
-    share(confidence),
+    over(tolerance, 1000),
+    over(confidence, 1000),
     AtLeast.of(least),
     MemoryLimit.usual(),
     (proposal, _) => tried.push(proposal),
@@ -46,8 +43,8 @@ test "a plan that can't be counted stops the search" {
   stop = Oversized { proposal: Plan { name: "suggested", takes: [1] }, reason: :uncountable }
   expect find(
     tract,
-    share(100),
-    share(0),
+    over(100, 1000),
+    over(0, 1000),
     AtLeast.of(1),
     MemoryLimit.usual(),
     (_, _) => {},

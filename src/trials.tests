@@ -33,6 +33,16 @@ pub fn plots_file(stands: [Stand]) -> Text {
 
 pub fn forest_of(stands: [Stand]) -> Forest { Forest.parse(plots_file(stands)) }
 
+// A forest with a type for each list of volumes, which may be of any size. Its plots cost nothing.
+pub fn forest_with(volumes: [List<Int>]) -> Forest {
+  var text = "plot,type,volume,cost\n"
+  for i, group in volumes {
+    for j, volume in group { text.add("p{i}-{j},t{i},{volume},0\n") }
+  }
+
+  Forest.parse(text)
+}
+
 pub fn takes_of(stands: [Stand]) -> List<Take> { stands.map(stand => stand.wanted()) }
 
 pub fn true_volume(stands: [Stand]) -> Int {

@@ -1,12 +1,11 @@
+import ./fraction { over }
 import ./trials { Stand }
 
 test "a type's variance matches a list of every sample" (stand: Stand) {
   truth = trials.true_volume([stand]) * trials.parts
   estimates = trials.estimates([stand])
-  listed = Fraction {
-    numerator: natural(estimates.sum(estimate => (estimate - truth).pow(2))),
-    denominator: natural(estimates.size * trials.parts * trials.parts),
-  }
+  squares = estimates.sum(estimate => (estimate - truth).pow(2))
+  listed = over(squares, estimates.size * trials.parts * trials.parts)
 
   variances = of_each_take(trials.forest_of([stand]).types[0])
   expect variances.size == stand.plots.size
