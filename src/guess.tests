@@ -2,7 +2,7 @@ import ./at_least { AtLeast }
 import ./efficient
 import ./fraction { percent }
 
-const coarse_plots: [u8] = embed "../test/tract-coarse.csv"
+const coarse_plots: [u8] = embed "../test/forests/tract-in-20s.csv"
 
 fn coarse_tract() -> Forest { Forest.parse(coarse_plots.utf8_lossy()) }
 

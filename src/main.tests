@@ -138,7 +138,7 @@ test "a plan's name can't run over two lines" with scenarios {
   })
 }
 
-const quoted_report: [u8] = embed "../test/factors/quoted.txt"
+const quoted_report: [u8] = embed "../test/expected/files/quoted.txt"
 
 test "quotes that close on their own line hide nothing" with scenarios {
   with_tool(() => {
@@ -173,9 +173,9 @@ test "nothing is printed or chosen if a plan can't be counted" with scenarios {
 }
 
 // 83, 61 and 47 plots, with volumes from 960 to 15,786. Taking 25, 18 and 14 needs 8.7 GB.
-const large_plots: [u8] = embed "../test/tract.csv"
-const large_report: [u8] = embed "../test/tract-report.txt"
-const coarse_plots: [u8] = embed "../test/tract-coarse.csv"  // The same, in units of 20.
+const large_plots: [u8] = embed "../test/forests/tract.csv"
+const large_report: [u8] = embed "../test/expected/sizes/small-plans.txt"
+const coarse_plots: [u8] = embed "../test/forests/tract-in-20s.csv"  // The same, in units of 20.
 
 fn over_limit(name: Str, forecast: Str, limit: Str, takes: Str) -> Text {
   "plan \"{name}\": it's forecast to need {forecast}, and the limit is {limit} (it takes {takes})"
@@ -405,11 +405,11 @@ test "the whole report matches when its spreads are long enough for bands" with 
   )
 }
 
-const alone_report: [u8] = embed "../test/suggest/alone.txt"
-const tie_report: [u8] = embed "../test/suggest/tie.txt"
-const free_types_report: [u8] = embed "../test/suggest/free-types.txt"
-const beaten_report: [u8] = embed "../test/suggest/beaten.txt"
-const at_least_report: [u8] = embed "../test/suggest/at-least.txt"
+const alone_report: [u8] = embed "../test/expected/suggestions/alone.txt"
+const tie_report: [u8] = embed "../test/expected/suggestions/tie.txt"
+const free_types_report: [u8] = embed "../test/expected/suggestions/free-types.txt"
+const beaten_report: [u8] = embed "../test/expected/suggestions/beaten.txt"
+const at_least_report: [u8] = embed "../test/expected/suggestions/at-least.txt"
 
 // Returns the search's lines on standard error.
 fn check_suggestion(arguments: Str, wanted: [u8]) -> List<Text> {
@@ -599,13 +599,13 @@ test "the report is what it would be with a fit suggestion as the last row" (
   })
 }
 
-const cruise_plots: [u8] = embed "../test/percent/plots.csv"  // 8 of pine and 4 of oak.
-const eleven_pines: [u8] = embed "../test/percent/eleven-pines.csv"
-const whole_report: [u8] = embed "../test/percent/whole.txt"
-const mixed_report: [u8] = embed "../test/percent/mixed.txt"
-const exact_report: [u8] = embed "../test/percent/exact.txt"
-const refused_report: [u8] = embed "../test/percent/refused.txt"
-const percent_suggest_report: [u8] = embed "../test/percent/suggest.txt"
+const cruise_plots: [u8] = embed "../test/forests/eight-pines.csv"  // 8 of pine and 4 of oak.
+const eleven_pines: [u8] = embed "../test/forests/eleven-pines.csv"
+const whole_report: [u8] = embed "../test/expected/percentages/whole.txt"
+const mixed_report: [u8] = embed "../test/expected/percentages/mixed.txt"
+const exact_report: [u8] = embed "../test/expected/percentages/exact.txt"
+const refused_report: [u8] = embed "../test/expected/percentages/refused.txt"
+const percent_suggest_report: [u8] = embed "../test/expected/percentages/suggest.txt"
 
 test "plans in percentages, alone or beside numbers" with scenarios {
   with_tool(() => {
@@ -686,7 +686,7 @@ test "a percentage that's rounded up still averages to the true volume" with sce
   })
 }
 
-const cruise_report: [u8] = embed "../test/factors/cruise.txt"
+const cruise_report: [u8] = embed "../test/expected/report/factors.txt"
 
 test "a plan that isn't refused says what to scale each type up by" with scenarios {
   with_tool(() => {
@@ -745,7 +745,7 @@ test "a plan in percentages has the same checks of size" with scenarios {
   })
 }
 
-const uneven_plots: [u8] = embed "../test/percent/uneven.csv"  // 101, 203, 298 and 401 plots.
+const uneven_plots: [u8] = embed "../test/forests/uneven.csv"  // 101, 203, 298 and 401 plots.
 
 test "a plan that's too large shows how its percentages were rounded" with scenarios {
   (option, limit) = each(("", "4GB"), (" --memory-limit 500MB", "500MB"))

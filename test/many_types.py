@@ -76,6 +76,6 @@ def check_drawn_shape(rng):
 for seed in range(4):
     check_drawn_shape(random.Random(seed))
 
-wanted = Path(__file__).with_name("many-types.txt").read_text()
+wanted = (Path(__file__).parent / "expected/report/many-types.txt").read_text()
 assert rehearse(drawn(NAMES, 25, 2000, 8000), 20, 8, most_seconds=10) == wanted
 assert " (52.10%)\n  Too high" in rehearse(drawn(NAMES, 60, 2000, 8000), 20, 2, most_seconds=30)

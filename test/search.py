@@ -19,7 +19,7 @@ import search
 import sizes
 
 program = os.environ["PROGRAM"]
-tract = here / "tract-coarsest.csv"
+tract = here / "forests/tract-in-200s.csv"
 
 
 def whole_numbers(tables):

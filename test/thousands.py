@@ -73,7 +73,7 @@ for seed in range(12):
     check_drawn_shape(random.Random(seed))
 
 six = search(drawn([500] * 6))
-assert six.stdout == (Path(__file__).parent / "suggest" / "thousands.txt").read_text()
+assert six.stdout == (Path(__file__).parent / "expected/suggestions/thousands.txt").read_text()
 assert len(six.stderr.splitlines()) == 2
 assert search(drawn([200] * 10)).returncode == 0
 first_try(drawn([2000] * 3))
