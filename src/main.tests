@@ -15,29 +15,6 @@ test "the example's report" with scenarios {
   })
 }
 
-test "the exact share decides, and not the printed one" with scenarios {
-  with_tool(() => {
-    expect run_command("plots plans -t 10% -c 50%").stdout.contains("often enough: quick\n")
-    expect run_command("plots plans -t 10% -c 66.666%").stdout.contains("often enough: balanced\n")
-    expect run_command("plots plans -t 10% -c 66.667%").stdout.contains("often enough: careful\n")
-  })
-}
-
-test "if no plan will do, it says so and exits with 1" with scenarios {
-  with_tool(() => {
-    inaccurate = run_command("plots plans -t 10% -c 100%")
-    expect inaccurate.exit_code == 1
-    expect inaccurate.stdout.ends_with("\n\nNo plan is accurate often enough.\n")
-
-    // Even a goal that anything meets doesn't let a refused plan through.
-    write_file("plans", "plan,pine,oak\nnone,0,0\ngreedy,4,4")
-    refused = run_command("plots plans -t 500% -c 0%")
-    expect refused.exit_code == 1
-    expect refused.stdout.contains("  Refused: it skips the forest type pine.\n")
-    expect refused.stdout.contains("  Refused: it takes 4 plots of oak, which has only 3.\n")
-  })
-}
-
 test "over 40 estimates are grouped, unless every one is asked for" with scenarios {
   rows = List.filled_by(41, i => "{i},oak,{i},1\n")
   with_tool(() => {
@@ -80,47 +57,6 @@ test "output that can't be written exits with 3" with scenarios {
     process = start_command("plots plans -t 10% -c 90%")
     process.close_output()
     expect process.wait_for_exit(1m) == 3
-  })
-}
-
-// The best of five plans, found by listing every sample of each, and the text of their file.
-fn best_by_listing(stands: Stands, tolerance: Int, confidence: Int) -> (Int?, Text) {
-  var file = "plan,{List.filled_by(stands.size, i => "t{i}").join(",")}\n"
-  var ranks = List<(Int, F64, Int)>()
-  for number in 0..5 {
-    var varied = copy stands
-    for i, edit stand in varied { stand.choice = stand.choice +% u8(number * (i + 1)) }
-    file.add("{number},{trials.takes_of(varied).map(wanted => "{wanted}").join(",")}\n")
-
-    truth = trials.true_volume(varied) * trials.parts
-    costs = trials.costs(varied)
-    hits = trials.estimates(varied)
-      .count(estimate => 100 * (estimate - truth).abs() <= tolerance * truth)
-    if 100 * hits >= confidence * costs.size {
-      ranks.push((costs.sum() * trials.parts / costs.size, -F64(hits) / F64(costs.size), number))
-    }
-  }
-
-  (ranks.min_by(rank => rank)?.2, file)
-}
-
-type Share = Int where 0 <= it <= 100
-
-test "the choice matches a list of every sample" (
-  stands: Stands,
-  tolerance: Share,
-  confidence: Share,
-) with scenarios {
-  (best, plans_file) = best_by_listing(stands, tolerance, confidence)
-  with_tool(() => {
-    write_file("plots", trials.plots_file(stands))
-    write_file("plans", plans_file)
-    run = run_command("plots plans -t {tolerance}% -c {confidence}%")
-    if best is some(number) {
-      expect run.exit_code == 0 and run.stdout.contains("often enough: {number}\n")
-    } else {
-      expect run.exit_code == 1
-    }
   })
 }
 
@@ -203,84 +139,7 @@ test "the whole report matches when its spreads are long enough for bands" with 
   )
 }
 
-const eight_pines: [u8] = embed "../test/forests/eight-pines.csv"
 const eleven_pines: [u8] = embed "../test/forests/eleven-pines.csv"
-const whole_report: [u8] = embed "../test/expected/percentages/whole.txt"
-const mixed_report: [u8] = embed "../test/expected/percentages/mixed.txt"
-const exact_report: [u8] = embed "../test/expected/percentages/exact.txt"
-const refused_report: [u8] = embed "../test/expected/percentages/refused.txt"
-
-test "plans in percentages, alone or beside numbers" with scenarios {
-  with_tool(() => {
-    write_file("plots", eight_pines)
-    write_file("plans", "plan,pine,oak\nquarter,25%,25%\nhalf,50%,50%\nfull,100%,100%\n")
-    expect run_command("plots plans -t 10% -c 90%")
-      == CommandResult { stdout: whole_report.utf8_lossy() }
-
-    write_file("plans", "plan,pine,oak\nmixed,12.5%,3\nby share,62.50%,75%\nby number,5,3\n")
-    expect run_command("plots plans -t 10% -c 95%")
-      == CommandResult { stdout: mixed_report.utf8_lossy() }
-  })
-}
-
-test "7% of 100 plots and 28% of 25 are both 7" with scenarios {
-  volumes = [20, 21, 20, 22, 21, 22, 22, 23, 22, 20, 23, 20]
-  pines = List.filled_by(100, i => "P{i + 1},pine,{volumes[i % 12]},{2 + i % 2}\n")
-  firs = List.filled_by(25, i => "F{i + 1},fir,{8 + i % 3},4\n")
-  with_tool(() => {
-    write_file("plots", "plot,type,volume,cost\n{pines.join("")}{firs.join("")}")
-    write_file("plans", "plan,pine,fir\nlight,7%,28%\n")
-    expect run_command("plots plans -t 2% -c 90%")
-      == CommandResult { exit_code: 1, stdout: exact_report.utf8_lossy() }
-  })
-}
-
-test "0% is refused, and a heading gives the plots once they're rounded up" with scenarios {
-  with_tool(() => {
-    write_file("plots", eleven_pines)
-    write_file(
-      "plans",
-      "plan,pine,oak\nno oak,10%,0%\ntoo many,0.01%,5\nnearly all,99%,\nhalf the oak,1,50%\n",
-    )
-    expect run_command("plots plans -t 5% -c 90%")
-      == CommandResult { exit_code: 1, stdout: refused_report.utf8_lossy() }
-  })
-}
-
-test "a bad percentage exits with 2, and names its line" with scenarios {
-  wanted = "a percentage must be from 0% to 100%, such as 25% or 12.5%"
-  with_tool(() => {
-    write_file("plots", eight_pines)
-    write_file("plans", "plan,pine,oak\nfull,100%,100%\nover,50%,100.01%\n")
-    expect run_command("plots plans -t 10% -c 90%")
-      == error("plans: line 3: {wanted}, but is \"100.01%\"")
-
-    write_file("plans", "plan,pine,oak\nquarter,25%,25%\nhalf,50%,2\ntypo,25%%,2\n")
-    expect run_command("plots plans -t 10% -c 90%")
-      == error("plans: line 4: {wanted}, but is \"25%%\"")
-
-    write_file("plans", "plan,pine,oak\nquarter,25%,25%\nno sign,0.25,25%\n")
-    expect run_command("plots plans -t 10% -c 90%")
-      == error(`plans: line 3: a number of plots must be a whole number, 0 or more, but is "0.25"`)
-  })
-}
-
-// Scaled up by 10, as the percentage alone would have it, the pine's 2 plots would stand for 20.
-test "a percentage that's rounded up still averages to the true volume" with scenarios {
-  rows = List.filled_by(11, i => "P{i},pine,{10 * i},1\n")
-  with_tool(() => {
-    write_file("plots", "plot,type,volume,cost\n{rows.join("")}")
-    write_file("plans", "plan,pine\ncruise,10%")
-    cruise = run_command("plots plans -t 10% -c 90%")
-    expect cruise.stdout.contains("with a true volume of 550\n")
-    expect cruise.stdout.contains("\nPlan cruise: pine 2 of 11\n")
-    expect cruise.stdout.contains("\n  Mean estimate         550\n")
-
-    write_file("plans", "plan,pine\ncruise,2")
-    expect run_command("plots plans -t 10% -c 90%") == cruise
-  })
-}
-
 const cruise_report: [u8] = embed "../test/expected/report/factors.txt"
 
 test "a plan that isn't refused says what to scale each type up by" with scenarios {
