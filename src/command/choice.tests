@@ -1,7 +1,9 @@
 // Which plan the command chooses.
-import server/scenarios { run_command, write_file }
+import server/scenarios { CommandResult, run_command, write_file }
 import ../trials { Stands }
 import ./harness { with_tool }
+
+const equal_costs_report: [u8] = embed "../../test/expected/choice/equal-costs.txt"
 
 type Share = Int where 0 <= it <= 100
 
@@ -31,6 +33,26 @@ test "the exact share decides, and not the printed one" with scenarios {
     expect run_command("plots plans -t 10% -c 50%").stdout.contains("often enough: quick\n")
     expect run_command("plots plans -t 10% -c 66.666%").stdout.contains("often enough: balanced\n")
     expect run_command("plots plans -t 10% -c 66.667%").stdout.contains("often enough: careful\n")
+  })
+}
+
+test "of equally cheap plans, the more accurate is chosen" with scenarios {
+  with_tool(() => {
+    write_file(
+      "plots",
+      """
+        plot,type,volume,cost
+        P1,pine,45,4
+        P2,pine,55,4
+        O1,oak,20,4
+        O2,oak,25,4
+        O3,oak,25,4
+        O4,oak,30,4
+        """,
+    )
+    write_file("plans", "plan,pine,oak\nmore pine,2,1\nmore oak,1,2\n")
+    expect run_command("plots plans -t 5% -c 50%")
+      == CommandResult { stdout: equal_costs_report.utf8_lossy() }
   })
 }
 

@@ -1,4 +1,4 @@
-// Reading the two files: blank columns, quotes and damage.
+// Reading the two files: names, columns, quotes and damage.
 import server/scenarios { CommandResult, run_command, write_file }
 import ../forest { Forest }
 import ../fraction
@@ -7,6 +7,7 @@ import ../rehearsal
 import ./harness { error, example_plans, example_plots, with_tool }
 
 const quoted_report: [u8] = embed "../../test/expected/files/quoted.txt"
+const spreadsheet_report: [u8] = embed "../../test/expected/files/spreadsheet.txt"
 
 fn noted_plots(second: Str, third: Str, fourth: Str) -> Text {
   """
@@ -17,6 +18,42 @@ fn noted_plots(second: Str, third: Str, fourth: Str) -> Text {
     P4,pine,60,2,{fourth}
     P5,pine,45,2,
     """
+}
+
+test "a spreadsheet's files are read, and types that differ only in case are one" with scenarios {
+  with_tool(() => {
+    write_file(
+      "plots",
+      "\u{feff}Cost,Notes,Volume,Type,Plot\r\n2,\"wet, steep\",40,Pl,1\r\n5,,10,Sw,2\r\n,,,,\r\n3,,44,PL,3\r\n6.5,,25,sw,4\r\n2.25,,60, pl ,5\r\n",
+    )
+    write_file("plans", "Plan,SW,PL\r\nA,1,2\r\n")
+    expect run_command("plots plans -t 10% -c 50%")
+      == CommandResult { stdout: spreadsheet_report.utf8_lossy() }
+  })
+}
+
+test "a plot that's repeated in another case and type is a mistake" with scenarios {
+  with_tool(() => {
+    write_file(
+      "plots",
+      "plot,type,volume,cost\nP1,pine,40,2\nP2,pine,44,3\nO1,oak,10,5\nO2,oak,25,6\n\np1,oak,31,10\n",
+    )
+    write_file("plans", "plan,pine,oak\nA,1,1\n")
+    expect run_command("plots plans -t 10% -c 90%")
+      == error(`plots: line 7: plot "p1" is already on line 2`)
+  })
+}
+
+test "a column for a type that no plot has is a mistake, even if it's empty" with scenarios {
+  with_tool(() => {
+    write_file(
+      "plots",
+      "plot,type,volume,cost\nP1,pine,40,2\nP2,pine,44,3\nO1,oak,10,5\nO2,oak,25,6\n",
+    )
+    write_file("plans", "plan,pine,oak,elm\nA,1,1,\n")
+    expect run_command("plots plans -t 10% -c 90%")
+      == error(`plans: line 1: no plot has the forest type "elm"`)
+  })
 }
 
 test "blank columns in the plans are ignored" with scenarios {

@@ -8,6 +8,8 @@ import ./harness { with_tool }
 
 const eleven_pines: [u8] = embed "../../test/forests/eleven-pines.csv"
 const factors_report: [u8] = embed "../../test/expected/report/factors.txt"
+const listed_report: [u8] = embed "../../test/expected/report/every-estimate.txt"
+const no_timber_report: [u8] = embed "../../test/expected/report/no-timber.txt"
 
 fn check_report(stands: Stands, proposals: [Proposal], goal: Goal) {
   (lines, exit_code) = expected.report(stands, proposals, goal)
@@ -112,6 +114,29 @@ test "over 40 estimates are grouped, unless every one is asked for" with scenari
   })
 }
 
+test "--every-estimate lists each one exactly, with its count" with scenarios {
+  with_tool(() => {
+    write_file(
+      "plots",
+      """
+        plot,type,volume,cost
+        P1,pine,41,2
+        P2,pine,44,3
+        P3,pine,49,2.5
+        P4,pine,58,4
+        P5,pine,75,3
+        O1,oak,10,5
+        O2,oak,23,6
+        O3,oak,31,10
+        O4,oak,60,7
+        """,
+    )
+    write_file("plans", "plan,pine,oak\nlight,2,2\n")
+    expect run_command("plots plans -t 15% -c 60% --every-estimate")
+      == CommandResult { stdout: listed_report.utf8_lossy() }
+  })
+}
+
 test "a plan that isn't refused says what to scale each type up by" with scenarios {
   with_tool(() => {
     write_file("plots", eleven_pines)
@@ -148,6 +173,15 @@ test "a crew that multiplies by the report's factors gets the report's estimates
     })
 
     expect printed == listing.frequencies(estimates)
+  })
+}
+
+test "a forest with no timber is estimated exactly, and half a cent is rounded up" with scenarios {
+  with_tool(() => {
+    write_file("plots", "plot,type,volume,cost\nB1,burn,0,3\nB2,burn,0,1.005\nB3,burn,0,2\n")
+    write_file("plans", "plan,burn\nall,3\none,1\n")
+    expect run_command("plots plans -t 0% -c 100%")
+      == CommandResult { stdout: no_timber_report.utf8_lossy() }
   })
 }
 

@@ -9,6 +9,7 @@ const eight_pines: [u8] = embed "../../test/forests/eight-pines.csv"
 const alone_report: [u8] = embed "../../test/expected/suggestions/alone.txt"
 const tie_report: [u8] = embed "../../test/expected/suggestions/tie.txt"
 const free_types_report: [u8] = embed "../../test/expected/suggestions/free-types.txt"
+const no_error_report: [u8] = embed "../../test/expected/suggestions/no-error.txt"
 const beaten_report: [u8] = embed "../../test/expected/suggestions/beaten.txt"
 const at_least_report: [u8] = embed "../../test/expected/suggestions/at-least.txt"
 const percent_suggest_report: [u8] = embed "../../test/expected/suggestions/percentages.txt"
@@ -57,6 +58,28 @@ test "a suggestion among types that are equal, free or all alike" with scenarios
         """,
     )
     _ = check_suggestion("plots -t 25% -c 90% --suggest", free_types_report)
+  })
+}
+
+test "a goal that allows no error takes just one plot of a type that is all alike" with scenarios {
+  with_tool(() => {
+    write_file(
+      "plots",
+      """
+        plot,type,volume,cost
+        P1,pine,40,2
+        P2,pine,44,3
+        P3,pine,48,2.5
+        P4,pine,52,4.5
+        B1,bog,7,9
+        B2,bog,7,8
+        B3,bog,7,10
+        O1,oak,10,5
+        O2,oak,25,6
+        O3,oak,31,10
+        """,
+    )
+    _ = check_suggestion("plots -t 0% -c 100% --suggest", no_error_report)
   })
 }
 
