@@ -4,10 +4,13 @@ import math
 import os
 import random
 import re
-import subprocess
 from collections import Counter
 from fractions import Fraction
 from statistics import variance
+
+import harness
+
+PROGRAM = os.environ["PROGRAM"]
 
 
 def cents(volume):
@@ -24,18 +27,10 @@ def rehearse(sizes, takes, largest_volume):
     """Returns a random forest's volumes, and the report on one plan as a table of labels."""
     rng = random.Random(1)
     forest = [[rng.randint(0, largest_volume) for _ in range(size)] for size in sizes]
-    with open("plots.csv", "w") as plots:
-        print("plot,type,volume,cost", file=plots)
-        for i, volumes in enumerate(forest):
-            for j, volume in enumerate(volumes):
-                print(f"{i}-{j},t{i},{volume},{cents(volume) / 100}", file=plots)
-    with open("plans.csv", "w") as plans:
-        print("plan", *(f"t{i}" for i in range(len(takes))), sep=",", file=plans)
-        print("A", *takes, sep=",", file=plans)
-
-    command = [os.environ["PROGRAM"], "plots.csv", "plans.csv", "-t", "7.5%", "-c", "0%"]
-    output = subprocess.run(command, check=True, capture_output=True, text=True).stdout
-    rows = (re.split(r"\s{2,}", line.strip()) for line in output.splitlines())
+    groups = ([(volume, cents(volume) / 100) for volume in volumes] for volumes in forest)
+    run = harness.rehearse(PROGRAM, harness.numbered(groups), takes, "-t", "7.5%", "-c", "0%")
+    assert run.exit_code == 0, run.stderr
+    rows = (re.split(r"\s{2,}", line.strip()) for line in run.stdout.splitlines())
     return forest, {row[0]: row[1] for row in rows if len(row) > 1}
 
 

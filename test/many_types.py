@@ -5,10 +5,11 @@ import math
 import os
 import random
 import re
-import resource
-import subprocess
 from pathlib import Path
 
+import harness
+
+PROGRAM = os.environ["PROGRAM"]
 NAMES = "pine fir oak birch spruce larch cedar alder beech ash".split()
 
 
@@ -19,20 +20,10 @@ def drawn(names, plots, lowest, highest):
 
 def rehearse(forest, share, tolerance, most_seconds):
     """Returns the report. The run is killed once it has had that much processor time."""
-    with open("plots.csv", "w") as plots:
-        print("plot,type,volume,cost", file=plots)
-        for name, volumes in forest.items():
-            for i, volume in enumerate(volumes):
-                print(f"{name}-{i},{name},{volume},1", file=plots)
-    Path("plans.csv").write_text(f"plan,{','.join(forest)}\nA{f',{share}%' * len(forest)}\n")
-
-    run = subprocess.run(
-        [os.environ["PROGRAM"], "plots.csv", "plans.csv", "-t", f"{tolerance}%", "-c", "90%"],
-        capture_output=True,
-        text=True,
-        preexec_fn=lambda: resource.setrlimit(resource.RLIMIT_CPU, (most_seconds, most_seconds)),
-    )
-    assert run.returncode >= 0, f"{len(forest)} types took over {most_seconds} s"
+    plots = {name: harness.at_equal_cost(volumes) for name, volumes in forest.items()}
+    takes = [f"{share}%"] * len(forest)
+    goal = ["-t", f"{tolerance}%", "-c", "90%"]
+    run = harness.rehearse(PROGRAM, plots, takes, *goal, most_seconds=most_seconds)
     assert run.stderr == ""
     return run.stdout
 

@@ -2,28 +2,20 @@
 """Checks that the order of a forest's types makes little difference to the built program, $PROGRAM."""
 import os
 import random
-import resource
-import subprocess
+
+import harness
+
+PROGRAM = os.environ["PROGRAM"]
 
 
 def seconds_and_report(forest):
     """Returns one run's processor time, and its report with no heading and its factors sorted."""
-    with open("plots.csv", "w") as plots:
-        print("plot,type,volume,cost", file=plots)
-        for name, volumes, _ in forest:
-            for i, volume in enumerate(volumes):
-                print(f"{name}-{i},{name},{volume},1", file=plots)
-    with open("plans.csv", "w") as plans:
-        print("plan", *(name for name, _, _ in forest), sep=",", file=plans)
-        print("A", *(take for _, _, take in forest), sep=",", file=plans)
-
-    command = [os.environ["PROGRAM"], "plots.csv", "plans.csv", "-t", "5%", "-c", "0%"]
-    before = resource.getrusage(resource.RUSAGE_CHILDREN).ru_utime
-    output = subprocess.run(command, check=True, capture_output=True, text=True).stdout
-    seconds = resource.getrusage(resource.RUSAGE_CHILDREN).ru_utime - before
-    lines = [line for line in output.splitlines() if not line.startswith("Plan A")]
+    plots = {name: harness.at_equal_cost(volumes) for name, volumes, _ in forest}
+    run = harness.rehearse(PROGRAM, plots, [take for _, _, take in forest], "-t", "5%", "-c", "0%")
+    assert run.exit_code == 0, run.stderr
+    lines = [line for line in run.stdout.splitlines() if not line.startswith("Plan A")]
     lines[3] = sorted(lines[3].removeprefix("  Scale up by").strip().split(", "))
-    return seconds, lines
+    return run.seconds, lines
 
 
 def check_orders(sizes, takes):

@@ -3,11 +3,13 @@
 import os
 import random
 import re
-import resource
-import subprocess
 from fractions import Fraction
 from pathlib import Path
 from statistics import mean, variance
+
+import harness
+
+PROGRAM = os.environ["PROGRAM"]
 
 
 def drawn(sizes):
@@ -18,26 +20,14 @@ def drawn(sizes):
 
 def search(forest, *options):
     """Returns the run, which is killed once it has had 5 s of processor time."""
-    with open("plots.csv", "w") as plots:
-        print("plot,type,volume,cost", file=plots)
-        for i, group in enumerate(forest):
-            for j, (volume, cost) in enumerate(group):
-                print(f"{i}-{j},t{i},{volume},{cost}", file=plots)
-
-    run = subprocess.run(
-        [os.environ["PROGRAM"], "plots.csv", "-t", "10%", "-c", "90%", "--suggest", *options],
-        capture_output=True,
-        text=True,
-        preexec_fn=lambda: resource.setrlimit(resource.RLIMIT_CPU, (5, 5)),
-    )
-    assert run.returncode >= 0, f"{list(map(len, forest))} took over 5 s"
-    return run
+    goal = ["-t", "10%", "-c", "90%", "--suggest"]
+    return harness.rehearse(PROGRAM, harness.numbered(forest), None, *goal, *options, most_seconds=5)
 
 
 def first_try(forest, *options):
     """The lowest limit stops a search at its first plan, once it has worked out which to try."""
     run = search(forest, "--memory-limit", "1MB", *options)
-    assert run.returncode == 2 and run.stderr.startswith('rehearse: plan "suggested"'), run.stderr
+    assert run.exit_code == 2 and run.stderr.startswith('rehearse: plan "suggested"'), run.stderr
     return run.stderr.splitlines()[0]
 
 
@@ -75,5 +65,5 @@ for seed in range(12):
 six = search(drawn([500] * 6))
 assert six.stdout == (Path(__file__).parent / "expected/suggestions/thousands.txt").read_text()
 assert len(six.stderr.splitlines()) == 2
-assert search(drawn([200] * 10)).returncode == 0
+assert search(drawn([200] * 10)).exit_code == 0
 first_try(drawn([2000] * 3))
