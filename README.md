@@ -98,7 +98,7 @@ Each plan that's tried must first pass the checks of size below, and the listing
 The search guesses from a bell curve, and usually tries two to four plans. Where a few giant plots
 make that a bad fit, it has tried up to 18. The suggestion is counted once more for the report, so
 that only one plan is in memory at a time. These are whole runs, for 10% in 90% of samples, as
-`slow/search.py tmp/rehearse` measures them:
+`slow/searches.py tmp/rehearse` measures them:
 
 | Plots in each type           | Volumes | Suggested        | Plans tried | Time  |
 |------------------------------|---------|------------------|-------------|-------|

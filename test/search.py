@@ -5,21 +5,15 @@ import itertools
 import math
 import os
 import re
-import resource
-import subprocess
-import sys
 from fractions import Fraction
 from pathlib import Path
 from statistics import mean, variance
 
-here = Path(__file__).resolve().parent
-sys.path.insert(0, str(here.parent / "slow"))
-sys.dont_write_bytecode = True
-import search
-import sizes
+import harness
+import tracts
 
-program = os.environ["PROGRAM"]
-tract = here / "forests/tract-in-200s.csv"
+PROGRAM = os.environ["PROGRAM"]
+TRACT = Path(__file__).parent / "forests/tract-in-200s.csv"
 
 
 def whole_numbers(tables):
@@ -31,7 +25,7 @@ def whole_numbers(tables):
 def efficient_plans(at_least):
     """Sorts every plan by the textbook's formulas, and keeps each that has the least error so far."""
     types = {}
-    for row in csv.DictReader(tract.read_text().splitlines()):
+    for row in csv.DictReader(TRACT.read_text().splitlines()):
         types.setdefault(row["type"], []).append((Fraction(row["volume"]), Fraction(row["cost"])))
     costs, errors = [], []
     for plots in types.values():
@@ -57,8 +51,8 @@ def takes_in(line):
 
 def check_goal(plans, at_least, tolerance, confidence):
     goal = ["-t", f"{tolerance}%", "-c", f"{confidence}%", "--at-least", str(at_least)]
-    run = subprocess.run([program, tract, "--suggest", *goal], capture_output=True, text=True)
-    assert run.returncode == 0, run.stderr
+    run = harness.run(PROGRAM, TRACT, "--suggest", *goal)
+    assert run.exit_code == 0, run.stderr
     lines = run.stderr.splitlines()
     shares = {takes_in(line): float(re.search(r"([\d.]+)% within", line)[1]) for line in lines}
     assert len(shares) == len(lines) <= 8 and set(shares) <= set(plans), run.stderr
@@ -74,10 +68,8 @@ for at_least, goals in (1, [(0, 50), (25, 100), (10, 50), (15, 99)]), (9, [(10, 
         check_goal(plans, at_least, *goal)
 
 # The lowest limit stops a search at its first plan, once it has worked out which to try.
-for plots, _, volumes in sizes.ROWS:
-    before = resource.getrusage(resource.RUSAGE_CHILDREN).ru_utime
-    run, _ = search.search(program, plots, volumes, "--memory-limit", "1MB")
-    seconds = resource.getrusage(resource.RUSAGE_CHILDREN).ru_utime - before
-    print(f"{plots} took {seconds:.2f} s")
-    assert run.returncode == 2 and run.stderr.startswith('rehearse: plan "suggested"'), run.stderr
-    assert seconds < 20
+for plots, _, volumes in tracts.SIZES:
+    run = tracts.search(PROGRAM, plots, volumes, "--memory-limit", "1MB")
+    print(f"{plots} took {run.seconds:.2f} s")
+    assert run.exit_code == 2 and run.stderr.startswith('rehearse: plan "suggested"'), run.stderr
+    assert run.seconds < 20
