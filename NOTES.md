@@ -28,7 +28,8 @@ None.
 ### The command line
 - `--tolerance` and `--confidence` are required, and need their % sign. Only the tolerance may be
   over 100%. An option that's repeated takes its last value.
-- `--at-least` takes just digits, of any length, and not 0. It's bad input without `--suggest`.
+- `--at-least` takes just digits, of any length, and not 0. It's 1 by default, and is bad input
+  without `--suggest`.
 - In `--memory-limit`, `MB` and `GB` are in capitals. The limit is shown as it was typed.
 - A percentage, here or in the plans, may have up to 5,000 digits.
 
@@ -37,13 +38,15 @@ None.
   Any run of spaces between words counts as one. No two plots may share a name, even in different
   types, and no two plans. Letters that only look alike, such as a Latin and a Cyrillic a, differ.
 - The plots' columns may come in any order, and other columns are ignored. Empty rows are skipped.
-- A line break in a cell is an LF or a CR, even a lone one. The mistake is on the first line that has
-  a quote still open at its end, whether or not a later line closes it.
+- A line break in a cell is an LF or a CR, even a lone one, and even in a heading or an ignored
+  column. The mistake is on the first line that has a quote still open at its end, whether or not a
+  later line closes it.
 - Volumes and costs are 0 or more. A cost may have decimal places.
 - The plans' first column is `plan`. A type with no column, an empty cell, a 0 or 0% is skipped. A
   column for a type that no plot has is a mistake in the file.
 - A cell of the plans with a % in it must be a percentage from 0% to 100%, with no space before the
-  sign. Anything else is a mistake on its line, even in a plan that would be refused.
+  sign. Anything else is a mistake on its line, even in a plan that would be refused. A cell without
+  the sign is a whole number of plots, and a row may have both kinds.
 - A column of the plans whose heading and cells are all blank is ignored, even before `plan`. A cell
   is blank if nothing in it can be seen. Something under a blank heading is a mistake, on the first
   line that has one.
@@ -51,8 +54,6 @@ None.
   would be refused. A plans file that's given must still have a plan in it.
 
 ### The report
-- A refused plan doesn't stop the run. The report says why it's refused, and the other plans are
-  still compared.
 - An estimate that's off by exactly the tolerance is within it, and a plan that reaches exactly the
   confidence is accurate enough.
 - Choices use exact values. Printed shares are rounded down, and printed costs and standard errors
@@ -65,8 +66,15 @@ None.
   with every plot 1 more than its type's largest.
 - A plan is also too large if its forecast, rounded up to a whole MB, is over the memory limit. One
   that's exactly at the limit runs.
+- The forecast is the same on every machine. It goes by the most totals that are held at once, either
+  while one type is counted or once the types are combined into two halves. Each takes 120 bytes, and
+  one more for each digit in the number of samples, or two more once combined. Every total between
+  the lowest and the highest is taken to occur, unless there are too few samples or different volumes.
+- With `--every-estimate`, each line of the listing is forecast as three more totals. In a search,
+  that's only added for the final suggestion.
 - Standard error has a line for each plan that's too large, in the file's order, and then one that
-  says what helps. The line for a plan that can't be counted exactly has no forecast and no limit.
+  says what helps. A plan's line has its forecast and the limit, unless it can't be counted exactly,
+  and ends with its number from each type. A plan in the search is named `suggested`.
 - Mistakes in the files are reported first, then the sizes of the file's plans, and then the search
   for a suggestion starts.
 

@@ -1,5 +1,5 @@
 #!/usr/bin/env python3
-"""Prints README.md's table of searches, for the built program that's given as the argument.
+"""Prints SIZES.md's table of searches, for the built program that's given as the argument.
 
 It takes about half a minute.
 """

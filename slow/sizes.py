@@ -1,5 +1,5 @@
 #!/usr/bin/env python3
-"""Prints README.md's table of sizes, for the built program that's given as the argument.
+"""Prints SIZES.md's table of sizes, for the built program that's given as the argument.
 
 It takes up to half an hour and 9 GB, and needs Linux for the memory figures.
 """

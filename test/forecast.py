@@ -1,5 +1,5 @@
 #!/usr/bin/env python3
-"""Checks the forecasts of the built program, $PROGRAM, against README.md's table of sizes."""
+"""Checks the forecasts of the built program, $PROGRAM, against SIZES.md's table of sizes."""
 import os
 from pathlib import Path
 
@@ -13,7 +13,7 @@ def megabytes(text):
     return float(number) * {"MB": 1, "GB": 1000}[unit]
 
 
-lines = (Path(__file__).resolve().parent.parent / "README.md").read_text().splitlines()
+lines = (Path(__file__).resolve().parent.parent / "SIZES.md").read_text().splitlines()
 table = [[cell.strip() for cell in line.split("|")[1:-1]] for line in lines]
 for row in tracts.SIZES:
     [(measured, shown)] = [cells[4:] for cells in table if cells[:3] == tracts.labels(*row)]

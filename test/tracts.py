@@ -1,4 +1,4 @@
-"""The drawn tracts in README.md's tables, which slow/ measures and the scripts here check."""
+"""The drawn tracts in SIZES.md's tables, which slow/ measures and the scripts here check."""
 import random
 import re
 
