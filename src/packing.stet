@@ -86,10 +86,12 @@ fn unpacked(
 
   var tally = Tally(), slot = 0, start = 0
   while start < limbs.size {
-    // The totals below this slot have their counts, and the rest are still packed.
+    // The totals below this slot have their counts.
     invariant slot >= 0 and 0 <= start <= limbs.size
     invariant every entry in tally { entry.total < lowest + slot * step }
     invariant counts_below(tally, totals, lowest + slot * step)
+
+    // The rest are still packed.
     invariant big.limbs_value(limbs[start..])
       == packed_from(totals, lowest + slot * step, step, base_of(width))
 

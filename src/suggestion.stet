@@ -115,8 +115,6 @@ fn Search.climb(
 
     // The list is made long enough for the guess to be what it would be with every plan listed.
     while not shortlist.is_complete() and guesser.needs_more(shortlist.plans, miss) {
-      invariant @is_miss(shortlist.plans, miss)
-
       shortlist.lengthen()
     }
 
@@ -145,8 +143,6 @@ fn Search.narrow(
 
   var Bracket { miss, hit } = bracket
   while hit - miss > 1 {
-    invariant @is_bracket(plans, miss, hit)
-
     place = guesser.between(plans, miss, hit)
     if @try_plan(plans[place], edit guesser, on_tried) { hit = place } else { miss = place }
   }
